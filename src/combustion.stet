@@ -1,0 +1,54 @@
+// Works out the gas that a wood fire makes: how much there is, and when its water condenses.
+
+type Tenths = Decimal(1)
+type Hundredths = Decimal(2)
+
+// The water's share of the wet wood's weight, in percent.
+pub type Moisture = Tenths where 0 <= it < 100, "has to be at least 0% and below 100%"
+
+// Kilograms of wood an hour, weighed wet.
+pub type BurnRate = Hundredths where it > 0, "has to be above 0 kg/h"
+
+// The dew point is in °C, and the flow in kg/s.
+pub data FlueGas { dew_point: F64, flow: F64 }
+
+// Molar masses, in kg/mol.
+const carbon_mass = 0.012011
+const hydrogen_mass = 0.002016
+const oxygen_mass = 0.031999
+const water_mass = 0.018015
+const air_mass = 0.028965
+
+// Moles of C, H2 and O2 in a kilogram of dry wood, which by weight is 50%, 6% and 44% of them.
+const carbon = 0.5 / carbon_mass
+const hydrogen = 0.06 / hydrogen_mass
+const oxygen = 0.44 / oxygen_mass
+
+// A wood stove draws about this many times the air that its fire uses.
+const air_ratio = 2.5
+const oxygen_share_of_air = 0.2095
+
+// Moles of dry air for a kilogram of dry wood, and of the water in it, for a room at 20 °C and 43%.
+const air = air_ratio * (carbon + hydrogen / 2.0 - oxygen) / oxygen_share_of_air
+const water_in_air = 0.01 * air
+
+const sea_level_mmhg = 760.0
+
+pub fn burn(moisture: Moisture, rate: BurnRate) -> FlueGas {
+  // The amounts here are for one kilogram of wet wood.
+  water_kg = F64(moisture) / 100.0
+  dry_kg = 1.0 - water_kg
+  vapor_moles = dry_kg * (hydrogen + water_in_air) + water_kg / water_mass
+
+  // Carbon turns oxygen into as many moles of CO2, so only the hydrogen's oxygen is lost.
+  dry_moles = dry_kg * (air + oxygen - hydrogen / 2.0)
+  gas_kg = 1.0 + dry_kg * (air * air_mass + water_in_air * water_mass)
+
+  FlueGas {
+    dew_point: dew_point(sea_level_mmhg * vapor_moles / (vapor_moles + dry_moles)),
+    flow: gas_kg * F64(rate) / 3600.0,
+  }
+}
+
+// Antoine's equation for water, which holds from 1 °C to 100 °C.
+fn dew_point(vapor_mmhg: F64) -> F64 { 1730.63 / (8.07131 - vapor_mmhg.log10()) - 233.426 }
