@@ -1,0 +1,80 @@
+// How a flue is built, and how it loses heat.
+//
+// The wall is a set of rings: the liner, the insulation around it, and then any brick. Heat passes
+// through them in a steady state, with surface coefficients in the manner of EN 13384-1.
+import math { pi }
+import ./cells { Millimeters }
+
+// Conductivities are in W/(m K).
+pub table Liner | title: Str                | thickness_mm: F64 | conductivity: F64  | brick_mm: F64 {
+  steel         | "freestanding steel"      | 0.5               | 16.0               | 0.0
+  flexible      | "flexible steel in brick" | 0.2               | 16.0               | 100.0
+  clay          | "clay liner in brick"     | 15.0              | 1.0                | 100.0
+  pumice        | "pumice liner in brick"   | 25.0              | 0.2                | 100.0
+  unlined       | "unlined brick"           | 100.0             | brick_conductivity | 0.0
+}
+
+const brick_conductivity = 0.8
+const mineral_wool_conductivity = 0.06
+
+pub type Insulation = Int where it >= 0, "can't be less than 0 mm"
+
+// The diameter is that of the inside of the liner, and the insulation is a thickness in mm.
+pub data Flue { height: Millimeters, diameter: Millimeters, liner: Liner, insulation: Insulation }
+
+pub type Share = F64 where 0.0 <= it <= 1.0
+
+// The gas's excess over the outside temperature falls by a factor of e in each `length_mm`. The
+// inner wall has `wall_share` of that excess.
+pub data Cooling { length_mm: F64, wall_share: Share }
+
+// Flue gas at about 150 °C, in J/(kg K), Pa s and W/(m K).
+const gas_heat_capacity = 1080.0
+const gas_viscosity = 2.3e-5
+const gas_conductivity = 0.034
+const prandtl = gas_heat_capacity * gas_viscosity / gas_conductivity
+
+// Surface coefficients, in W/(m² K). Slow gas still stirs itself, which sets the inner minimum.
+const min_inner_coefficient = 4.0
+const outer_coefficient = 23.0
+
+// Below this the flow isn't turbulent, and the coefficient stops falling with it.
+const min_reynolds = 2300.0
+
+// Takes the flow of gas in kg/s. Each resistance is that of a meter of flue, in m K/W.
+pub fn Flue.cooling(self, flow: F64) -> Cooling {
+  bore = F64(@diameter) / 1000.0
+  inner = surface_resistance(bore, inner_coefficient(bore, flow))
+  rings = [
+    (@liner.thickness_mm, @liner.conductivity),
+    (F64(@insulation), mineral_wool_conductivity),
+    (@liner.brick_mm, brick_conductivity),
+  ]
+
+  var diameter = bore, wall = 0.0
+  for (thickness_mm, conductivity) in rings {
+    outer_diameter = diameter + 2.0 * thickness_mm / 1000.0
+    wall += (outer_diameter / diameter).ln() / (2.0 * pi * conductivity)
+    diameter = outer_diameter
+  }
+
+  wall += surface_resistance(diameter, outer_coefficient)
+  Cooling {
+    length_mm: 1000.0 * flow * gas_heat_capacity * (inner + wall),
+    wall_share: wall / (inner + wall),
+  }
+}
+
+// The share of its excess temperature that the gas still has after rising this far.
+pub fn Cooling.kept_over(self, distance_mm: Int) -> Share { (-F64(distance_mm) / @length_mm).exp() }
+
+fn surface_resistance(diameter: F64, coefficient: F64) -> F64 {
+  1.0 / (pi * diameter * coefficient)
+}
+
+// Gnielinski's short formula for gas in a smooth pipe.
+fn inner_coefficient(bore: F64, flow: F64) -> F64 {
+  reynolds = max(4.0 * flow / (pi * bore * gas_viscosity), min_reynolds)
+  nusselt = 0.0214 * (reynolds.pow(0.8) - 100.0) * prandtl.pow(0.4)
+  max(nusselt * gas_conductivity / bore, min_inner_coefficient)
+}

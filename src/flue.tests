@@ -1,0 +1,44 @@
+import ./combustion { BurnRate, Moisture }
+
+fn six_inch(liner: Liner, insulation: Insulation) -> Flue {
+  Flue { height: 8000, diameter: 150, liner, insulation }
+}
+
+// By hand, in m K/W: 0.5305 inside, 0.0001 of steel, 0.7586 of wool and 0.0689 outside.
+test "an insulated steel flue matches a calculation by hand" {
+  cooling = six_inch(:steel, 25).cooling(0.007)
+  expect (cooling.length_mm - 7560.0 * 1.3581).abs() < 2.0
+  expect (cooling.wall_share - 0.8276 / 1.3581).abs() < 1e-3
+}
+
+// By hand, Re is 18,453 and Nu is 46.95, so the coefficient is 10.64 W/(m² K). In m K/W that's
+// 0.1994 inside, with 0.0290 of clay, 0.1487 of brick and 0.0364 outside.
+test "fast gas in a clay liner matches a calculation by hand" {
+  cooling = six_inch(:clay, 0).cooling(0.05)
+  expect (cooling.length_mm - 54000.0 * 0.4135).abs() < 10.0
+  expect (cooling.wall_share - 0.2141 / 0.4135).abs() < 1e-3
+}
+
+test "more insulation keeps both the gas and the wall warmer" {
+  liner = each(Liner.all)
+  for thickness in 0..200 {
+    thin = six_inch(liner, thickness).cooling(0.007)
+    thick = six_inch(liner, thickness + 1).cooling(0.007)
+    expect thick.length_mm > thin.length_mm and thick.wall_share > thin.wall_share
+  }
+}
+
+test "the gas keeps 1/e of its excess over one cooling length" {
+  cooling = Cooling { length_mm: 5000.0, wall_share: 0.5 }
+  expect (cooling.kept_over(5000) - 0.367879).abs() < 1e-6
+}
+
+test "any flue and fire have a finite cooling length" (
+  flue: Flue,
+  moisture: Moisture,
+  rate: BurnRate,
+) {
+  cooling = flue.cooling(combustion.burn(moisture, rate).flow)
+  expect cooling.length_mm > 0.0 and cooling.length_mm.is_finite()
+  expect cooling.kept_over(flue.height) <= cooling.kept_over(1)
+}
