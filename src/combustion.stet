@@ -1,7 +1,7 @@
 // Works out the gas that a wood fire makes: how much there is, and when its water condenses.
 
-type Tenths = Decimal(1)
-type Hundredths = Decimal(2)
+pub type Tenths = Decimal(1)
+pub type Hundredths = Decimal(2)
 
 // The water's share of the wet wood's weight, in percent.
 pub type Moisture = Tenths where 0 <= it < 100, "has to be at least 0% and below 100%"

@@ -1,0 +1,95 @@
+// Cools the gas up the flue, cell by cell, and finds where the wall is below the dew point.
+import ./bands { Band }
+import ./cells { Millimeters, Span }
+import ./combustion { BurnRate, Moisture, Tenths }
+import ./flue { Cooling, Flue, Share }
+
+pub type Celsius = Tenths where it >= -273.1, "can't be below absolute zero"
+
+// Gas that began colder than the outside air would have to warm up as it rose.
+pub data Conditions {
+  outside: Celsius,
+  stove_gas: Celsius,
+  moisture: Moisture,
+  burn_rate: BurnRate,
+} where F64(stove_gas) >= F64(outside)
+
+// The temperatures are in °C. They're taken at the top of the cell, where it's coldest, so that a
+// cell is wet if any part of it is.
+pub data Cell { span: Span, gas: F64, wall: F64 }
+
+pub type Section {
+  pub readonly flue: Flue,
+  pub readonly conditions: Conditions,
+  pub readonly dew_point: F64,
+  pub readonly cells: List<Cell>,
+  pub readonly bands: List<Band>,
+}
+  claim every band in @bands { bands.is_maximal_run(band, wet_flags(@cells, @dew_point)) }
+  claim bands.are_sorted_and_disjoint(@bands)
+  claim every i, cell in @cells { (cell.wall < @dew_point) == bands.is_marked(@bands, i) }
+
+spec fn wet_flags(cells_up: [Cell], dew_point: F64) -> [Bool] {
+  cells_up.map(cell => cell.wall < dew_point)
+}
+
+// Says that the gas never rises, from the stove on, and never falls below the outside air, and that
+// each wall is between the two.
+spec fn only_cools(cells_up: [Cell], stove_gas: F64, outside: F64) -> Bool {
+  (every cell in cells_up { outside <= cell.wall <= cell.gas <= stove_gas })
+    and every i in 1..cells_up.size { cells_up[i].gas <= cells_up[i - 1].gas }
+}
+
+pub fn Section.new(flue: Flue, conditions: Conditions, cell_height: Millimeters) -> Section {
+  claim result.flue == flue and result.conditions == conditions
+  claim cells.covers(result.cells.map(cell => cell.span), flue.height, cell_height)
+  claim only_cools(result.cells, F64(conditions.stove_gas), F64(conditions.outside))
+
+  gas = combustion.burn(conditions.moisture, conditions.burn_rate)
+  cooled = cool(cells.split(flue.height, cell_height), flue.cooling(gas.flow), conditions)
+  wet = cooled.map(cell => cell.wall < gas.dew_point)
+  Section { flue, conditions, dew_point: gas.dew_point, cells: cooled, bands: bands.find(wet) }
+}
+
+// Returns the index of the cell in which condensation starts.
+pub fn Section.onset(self) -> Int? {
+  claim (result is none) == every cell in @cells { not (cell.wall < @dew_point) }
+  claim if result is some(onset) {
+    0 <= onset < @cells.size
+      and @cells[onset].wall < @dew_point
+      and every i in 0..onset { not (@cells[i].wall < @dew_point) }
+  }
+
+  // No band is marked below the place where we say that condensation starts.
+  claim every band in @bands { result is some(onset) and onset <= band.first }
+
+  @cells.find_where(cell => cell.wall < @dew_point)
+}
+
+fn cool(spans: [Span], cooling: Cooling, conditions: Conditions) -> List<Cell> {
+  claim result.map(cell => cell.span) == spans
+  claim only_cools(result, F64(conditions.stove_gas), F64(conditions.outside))
+
+  outside = F64(conditions.outside)
+  stove_gas = F64(conditions.stove_gas)
+  var cooled = List<Cell>(), gas = stove_gas
+  for at, span in spans {
+    invariant cooled.size == at and every i in 0..at { cooled[i].span == spans[i] }
+    invariant outside <= gas <= stove_gas
+    invariant at == 0 or gas <= cooled[at - 1].gas
+    invariant only_cools(cooled, stove_gas, outside)
+
+    gas = part_way(outside, gas, cooling.kept_over(span.top - span.bottom))
+    cooled.push(Cell { span, gas, wall: part_way(outside, gas, cooling.wall_share) })
+  }
+
+  cooled
+}
+
+fn part_way(cold: F64, hot: F64, share: Share) -> F64 {
+  require -1e18 <= cold <= hot <= 1e18
+  claim cold <= result <= hot
+
+  // With a share of 1, rounding alone can put the sum just above `hot`.
+  min(cold + (hot - cold) * share, hot)
+}
