@@ -2,6 +2,9 @@
 
 pub type Millimeters = Int where it >= 1, "has to be at least 1 mm"
 
+// A length in meters, whose units are millimeters.
+pub type Meters = Decimal(3)
+
 // A stretch of the flue, in millimeters above the stove.
 pub data Span { bottom: Int, top: Int }
 

@@ -25,6 +25,7 @@ pub type Section {
   pub readonly cells: List<Cell>,
   pub readonly bands: List<Band>,
 }
+  claim @cells.size >= 1
   claim every band in @bands { bands.is_maximal_run(band, wet_flags(@cells, @dew_point)) }
   claim bands.are_sorted_and_disjoint(@bands)
   claim every i, cell in @cells { (cell.wall < @dew_point) == bands.is_marked(@bands, i) }
@@ -65,6 +66,15 @@ pub fn Section.onset(self) -> Int? {
 
   @cells.find_where(cell => cell.wall < @dew_point)
 }
+
+// Returns the heights that one of this section's bands runs between.
+pub fn Section.span_of(self, band: Band) -> Span {
+  require band.first <= band.last < @cells.size
+
+  Span { bottom: @cells[band.first].span.bottom, top: @cells[band.last].span.top }
+}
+
+pub fn Section.top_cell(self) -> Cell { @cells[@cells.size - 1] }
 
 fn cool(spans: [Span], cooling: Cooling, conditions: Conditions) -> List<Cell> {
   claim result.map(cell => cell.span) == spans

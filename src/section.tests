@@ -1,7 +1,7 @@
 import ./samples { House, clay_flue, insulated_flue, winter }
 
-// By hand: the cooling length is 5,760 mm and the wall has 28.75% of the gas's excess, so it starts
-// at 57.5 °C, and meets the dew point of 43.5 °C at 1,609 mm.
+// By hand: the cooling length is 5,762 mm and the wall has 28.75% of the gas's excess, so it starts
+// at 57.5 °C, and meets the dew point of 43.51 °C at 1,606 mm.
 test "a bare clay flue is wet from the cell that crosses the dew point" {
   section = Section(clay_flue, winter, 100)
   expect section.onset() == 16

@@ -1,0 +1,46 @@
+// Chooses a wall's color from its temperature.
+import colors { Color }
+import shading { Rgb, srgb }
+
+// The temperatures that the colors span, in °C. The dew point is always the pale color in the
+// middle, so blue means wet and orange means dry in every picture.
+pub data Scale { cold: F64, dew_point: F64, hot: F64 } where cold < dew_point < hot
+
+// Each side of a scale spans at least this much, so that a wall near the dew point looks pale.
+const min_reach = 20.0
+
+const pale = srgb(0xf6efdc)
+const cool = srgb(0x7db4d8)
+const coldest = srgb(0x1f4788)
+const warm = srgb(0xf5a340)
+const hottest = srgb(0xb3261e)
+const tar = srgb(0x2a1608)
+
+pub fn Scale.spanning(coldest_wall: F64, dew_point: F64, hottest_wall: F64) -> Scale {
+  Scale {
+    cold: min(coldest_wall, dew_point - min_reach),
+    dew_point,
+    hot: max(hottest_wall, dew_point + min_reach),
+  }
+}
+
+pub fn Scale.shade(self, wall: F64) -> Rgb {
+  if wall < @dew_point {
+    ramp(cool, coldest, F32((@dew_point - wall) / (@dew_point - @cold)))
+  } else {
+    ramp(warm, hottest, F32((wall - @dew_point) / (@hot - @dew_point)))
+  }
+}
+
+// Goes from pale through `middle` to `end` as `t` goes from 0 to 1.
+fn ramp(middle: Rgb, end: Rgb, t: F32) -> Rgb {
+  if t < 0.5 { pale.mix(middle, 2 * t) } else { middle.mix(end, 2 * t - 1) }
+}
+
+// Stains a color with creosote, for the inside of a wet band.
+pub fn tint(shade: Rgb) -> Rgb { shade.mix(tar, 0.8) }
+
+pub fn css(color: Rgb) -> Color {
+  [red, green, blue, _] = color.opaque().to_packed().le_bytes()
+  colors.rgb(red, green, blue)
+}
