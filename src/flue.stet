@@ -6,21 +6,37 @@ import math { pi }
 import ./cells { Millimeters }
 
 // Conductivities are in W/(m K).
-pub table Liner | title: Str                | thickness_mm: F64 | conductivity: F64  | brick_mm: F64 {
-  steel         | "freestanding steel"      | 0.5               | 16.0               | 0.0
-  flexible      | "flexible steel in brick" | 0.2               | 16.0               | 100.0
-  clay          | "clay liner in brick"     | 15.0              | 1.0                | 100.0
-  pumice        | "pumice liner in brick"   | 25.0              | 0.2                | 100.0
-  unlined       | "unlined brick"           | 100.0             | brick_conductivity | 0.0
+pub table Material | conductivity: F64 {
+  steel            | 16.0
+  clay             | 1.0
+  brick            | 0.8
+  pumice           | 0.2
+  mineral_wool     | 0.06
 }
 
-const brick_conductivity = 0.8
-const mineral_wool_conductivity = 0.06
+pub table Liner | title: Str                | material: Material | thickness_mm: F64 | brick_mm: F64 {
+  steel         | "freestanding steel"      | :steel             | 0.5               | 0.0
+  flexible      | "flexible steel in brick" | :steel             | 0.2               | 100.0
+  clay          | "clay liner in brick"     | :clay              | 15.0              | 100.0
+  pumice        | "pumice liner in brick"   | :pumice            | 25.0              | 100.0
+  unlined       | "unlined brick"           | :brick             | 100.0             | 0.0
+}
 
 pub type Insulation = Int where it >= 0, "can't be less than 0 mm"
 
 // The diameter is that of the inside of the liner, and the insulation is a thickness in mm.
 pub data Flue { height: Millimeters, diameter: Millimeters, liner: Liner, insulation: Insulation }
+
+pub data Ring { material: Material, thickness_mm: F64 }
+
+// Returns the layers of the wall, from the inside out.
+pub fn Flue.rings(self) -> List<Ring> {
+  [
+    Ring { material: @liner.material, thickness_mm: @liner.thickness_mm },
+    Ring { material: :mineral_wool, thickness_mm: F64(@insulation) },
+    Ring { material: :brick, thickness_mm: @liner.brick_mm },
+  ].filter(ring => ring.thickness_mm > 0.0)
+}
 
 pub type Share = F64 where 0.0 <= it <= 1.0
 
@@ -45,16 +61,10 @@ const min_reynolds = 2300.0
 pub fn Flue.cooling(self, flow: F64) -> Cooling {
   bore = F64(@diameter) / 1000.0
   inner = surface_resistance(bore, inner_coefficient(bore, flow))
-  rings = [
-    (@liner.thickness_mm, @liner.conductivity),
-    (F64(@insulation), mineral_wool_conductivity),
-    (@liner.brick_mm, brick_conductivity),
-  ]
-
   var diameter = bore, wall = 0.0
-  for (thickness_mm, conductivity) in rings {
-    outer_diameter = diameter + 2.0 * thickness_mm / 1000.0
-    wall += (outer_diameter / diameter).ln() / (2.0 * pi * conductivity)
+  for ring in @rings() {
+    outer_diameter = diameter + 2.0 * ring.thickness_mm / 1000.0
+    wall += (outer_diameter / diameter).ln() / (2.0 * pi * ring.material.conductivity)
     diameter = outer_diameter
   }
 

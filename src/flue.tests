@@ -42,3 +42,8 @@ test "any flue and fire have a finite cooling length" (
   expect cooling.length_mm > 0.0 and cooling.length_mm.is_finite()
   expect cooling.kept_over(flue.height) <= cooling.kept_over(1)
 }
+
+test "the insulation goes between the liner and the brick" {
+  expect six_inch(:clay, 25).rings().map(ring => ring.material) == [:clay, :mineral_wool, :brick]
+  expect six_inch(:steel, 0).rings() == [Ring { material: :steel, thickness_mm: 0.5 }]
+}
