@@ -1,9 +1,10 @@
-// Reads the command line, and prints where condensation starts.
+// Reads the command line, saves the picture and prints where condensation starts.
 import cli
 import io
 import ./cells { Meters, Millimeters }
 import ./combustion { BurnRate, Moisture }
 import ./flue { Flue, Insulation, Liner }
+import ./picture
 import ./report
 import ./section { Celsius, Conditions, Section }
 
@@ -20,6 +21,7 @@ data Options {
   moisture: Moisture,       // the water in the wood, as a share of its wet weight
   burn_rate: BurnRate = 2,  // the wood that's burned in an hour
   cell: Millimeters = 100,  // the height of each cell
+  out: cli.File?,           // where to save the picture, as SVG (flue.svg by default)
 } where gas >= outside, "--gas can't be colder than --outside"
 
 Options is cli.Cli {
@@ -31,7 +33,8 @@ Options is cli.Cli {
   gas as "--gas C",
   moisture as "--moisture PERCENT",
   burn_rate as "--burn-rate KG",
-  cell as "--cell MM"
+  cell as "--cell MM",
+  out as "-o --out"
 }
 
 fn Options.section(self) -> Section {
@@ -44,7 +47,13 @@ fn Options.section(self) -> Section {
 
 fn main() -> u8 {
   options = cli.read<Options>("flue") catch e { return cli.report(e) }
-  io.write_stdout(report.summary(options.section())) catch e {
+  section = options.section()
+  out: Path = options.out?.path() else "flue.svg"
+  io.save(out, picture.draw(section)) catch e {
+    return io.report(1, "flue: couldn't save the picture: {e}")
+  }
+
+  io.write_stdout(report.summary(section)) catch e {
     return io.report(1, "flue: couldn't print the result: {e}")
   }
 

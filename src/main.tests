@@ -1,5 +1,5 @@
 // These tests run the real main on a simulated machine.
-import server/scenarios { CommandResult, run_command }
+import server/scenarios { CommandResult, read_file, run_command }
 
 fn with_tool(scene: fn()) { scenarios.run(main, autostart: false, scene) }
 
@@ -64,5 +64,24 @@ test "an impossible value is refused" with scenarios {
   with_tool(() => {
     expect run_command("{clay} {change}")
       == CommandResult { exit_code: 2, stderr: "flue: {message} (see --help)\n" }
+  })
+}
+
+test "the picture goes to flue.svg, or where --out says" with scenarios {
+  with_tool(() => {
+    expect run_command("{clay} --out smith.svg").exit_code == 0
+    expect read_file("smith.svg") is some(svg) and svg.contains("starts 1.6 m above the stove")
+    expect read_file("flue.svg") is none
+    expect run_command(clay).exit_code == 0
+    expect read_file("flue.svg") == read_file("smith.svg")
+  })
+}
+
+test "a picture that can't be saved is an error" with scenarios {
+  with_tool(() => {
+    expect run_command("{clay} --out missing/a.svg") == CommandResult {
+      exit_code: 1,
+      stderr: "flue: couldn't save the picture: \"missing/a.svg\": no such file or folder\n",
+    }
   })
 }

@@ -14,7 +14,7 @@ const cool = srgb(0x7db4d8)
 const coldest = srgb(0x1f4788)
 const warm = srgb(0xf5a340)
 const hottest = srgb(0xb3261e)
-const tar = srgb(0x2a1608)
+const tar = srgb(0x3a1c06)
 
 pub fn Scale.spanning(coldest_wall: F64, dew_point: F64, hottest_wall: F64) -> Scale {
   Scale {
@@ -37,8 +37,9 @@ fn ramp(middle: Rgb, end: Rgb, t: F32) -> Rgb {
   if t < 0.5 { pale.mix(middle, 2 * t) } else { middle.mix(end, 2 * t - 1) }
 }
 
-// Stains a color with creosote, for the inside of a wet band.
-pub fn tint(shade: Rgb) -> Rgb { shade.mix(tar, 0.8) }
+// Stains a color with creosote, for the inside of a wet band. Colors mix as light, so even a little
+// more of a pale wall would turn the stain gray.
+pub fn tint(shade: Rgb) -> Rgb { shade.mix(tar, 0.98) }
 
 pub fn css(color: Rgb) -> Color {
   [red, green, blue, _] = color.opaque().to_packed().le_bytes()

@@ -13,10 +13,12 @@ expect_text() {
 
 flue > printed
 expect_text printed 'Condensation onset: 1.6 m (cell 17 of 80)'
+expect_text flue.svg 'Condensation starts 1.6 m above the stove'
 
-# A million cells.
+# A million cells still make a small picture.
 flue --height 1000 --cell 1 > printed
 expect_text printed 'Wet band: 1.606 m to 1000 m'
+test "$(wc -c < flue.svg)" -lt 200000
 
 "$PROGRAM" --help > printed
 expect_text printed usage

@@ -1,0 +1,160 @@
+// Draws a section as an SVG picture.
+import colors { Color }
+import markup
+import ./axis { Axis }
+import ./cells { Span }
+import ./flue { Flue, Material }
+import ./palette { Scale }
+import ./report { celsius, meters }
+import ./section { Section }
+
+// The layout, in pixels. The flue's width isn't drawn to the same scale as its height.
+const flue_top = 140.0
+const flue_bottom = 640.0
+const center = 200.0
+const bore_radius = 42.0
+const max_wall_width = 56.0
+const min_ring_width = 3.0
+const deposit_width = 9.0
+
+pub fn draw(section: Section) -> Text {
+  heights = Axis { low: 0, high: section.flue.height, start: flue_bottom, end: flue_top }
+  scale = Scale.spanning(section.top_cell().wall, section.dew_point, section.cells[0].wall)
+  picture: Html = """
+    <svg xmlns="http://www.w3.org/2000/svg" width="900" height="780" viewBox="0 0 900 780"
+      font-family="Helvetica, Arial, sans-serif" font-size="13" fill="#33302b">
+    <title>{headline(section)}</title>
+    {patterns}
+    <rect width="900" height="780" fill="#fff"/>
+    {heading(section)}
+    {height_labels(heights)}
+    {stove}
+    <g id="rings">{rings(section.flue)}</g>
+    <g id="cells" shape-rendering="crispEdges">{stripes(section, scale, heights)}</g>
+    <g id="bands">{band_marks(section, scale, heights)}</g>
+    </svg>
+
+    """
+
+  picture.xml()
+}
+
+fn headline(section: Section) -> Text {
+  onset = section.onset() else return "No condensation: the wall stays at or above the dew point"
+  bottom = section.cells[onset].span.bottom
+  if bottom == 0 { return "Condensation starts at the bottom of the flue" }
+  "Condensation starts {meters(bottom)} above the stove"
+}
+
+fn heading(section: Section) -> Html {
+  conditions = section.conditions
+  """
+    <text x="30" y="46" font-size="24" font-weight="bold">{headline(section)}</text>
+    <text x="30" y="72" font-size="14">{report.describe(section.flue)}</text>
+    <text x="30" y="92" font-size="14">Gas leaves the stove at {celsius(F64(conditions.stove_gas))},
+      with {celsius(F64(conditions.outside))} outside, burning {F64(conditions.burn_rate)} kg of wood
+      an hour at {F64(conditions.moisture)}% moisture</text>
+    """
+}
+
+fn height_labels(heights: Axis) -> List<Html> {
+  heights.ticks().map(height => {
+    y = heights.pixel(F64(height))
+    """
+      <line x1="84" x2="870" y1="{y}" y2="{y}" stroke="#e4e1da"/>
+      <text x="78" y="{y}" dy="4" text-anchor="end">{meters(height)}</text>
+      """
+  })
+}
+
+const patterns: Html = """
+  <defs>
+  <pattern id="brick" width="28" height="20" patternUnits="userSpaceOnUse">
+    <rect width="28" height="20" fill="#b9a79b"/>
+    <path d="M0 .5h28M0 10.5h28M7 0v10M21 10v10" stroke="#e6ded6"/>
+  </pattern>
+  <pattern id="wool" width="8" height="8" patternUnits="userSpaceOnUse">
+    <rect width="8" height="8" fill="#dfe3b4"/>
+    <path d="M0 0l8 8M8 0l-8 8" stroke="#b4ba78" stroke-width=".7"/>
+  </pattern>
+  </defs>
+  """
+
+const stove: Html = """
+  <g transform="translate({center} {flue_bottom})">
+    <path d="M-48 0h96v10h22v8h-6v72h-8v12h-10v-12h-92v12h-10v-12h-8v-72h-6v-8h22z"/>
+    <rect x="-44" y="28" width="88" height="50" rx="6" fill="#17120e"/>
+    <path d="M-2 72c-30 0-24-18-16-26c1 6 4 8 6 8c0-9 4-16 12-21c0 12 10 13 11 20c2-2 4-5 4-8c9 10 10 27-17 27z"
+      fill="#f58a2e"/>
+    <path d="M-1 72c-14 0-8-11 0-19c8 8 12 19 0 19z" fill="#fbd96b"/>
+  </g>
+  """
+
+table fill_of(material: Material) -> Literal {
+  :steel        => "#70767d"
+  :clay         => "#8f6a55"
+  :brick        => "url(#brick)"
+  :pumice       => "#9a9a94"
+  :mineral_wool => "url(#wool)"
+}
+
+// The rings are to scale with the bore, unless they'd be too wide to fit or too thin to see.
+fn rings(flue: Flue) -> List<Html> {
+  layers = flue.rings()
+  pixels_per_mm = min(
+    2.0 * bore_radius / F64(flue.diameter),
+    max_wall_width / layers.sum(ring => ring.thickness_mm),
+  )
+
+  var shapes = List<Html>(), inner = bore_radius
+  for ring in layers {
+    width = max(ring.thickness_mm * pixels_per_mm, min_ring_width).round()
+    for x in [center - inner - width, center + inner] {
+      shapes.push("""
+        <rect x="{x}" y="{flue_top}" width="{width}" height="{flue_bottom - flue_top}"
+          fill="{fill_of(ring.material)}"/>
+        """)
+    }
+
+    inner += width
+  }
+
+  shapes
+}
+
+// Neighbors of one color share a stripe, so a flue of many cells still makes a small file.
+fn stripes(section: Section, scale: Scale, heights: Axis) -> List<Html> {
+  section.cells.chunks_by(cell => palette.css(scale.shade(cell.wall))).map(run => {
+    span = Span { bottom: run[0].span.bottom, top: run[run.size - 1].span.top }
+    color = palette.css(scale.shade(run[0].wall))
+    bar(center - bore_radius, 2.0 * bore_radius, span, heights, color)
+  })
+}
+
+// Each band is a deposit on both faces of the liner, with a line across the flue where it starts.
+fn band_marks(section: Section, scale: Scale, heights: Axis) -> List<Html> {
+  section.bands.map(band => {
+    span = section.span_of(band)
+    color = palette.css(palette.tint(scale.shade(section.cells[band.last].wall)))
+    bottom = heights.pixel(F64(span.bottom))
+    middle = (bottom + heights.pixel(F64(span.top))) / 2.0
+    """
+      {bar(center - bore_radius, deposit_width, span, heights, color)}
+      {bar(center + bore_radius - deposit_width, deposit_width, span, heights, color)}
+      <line x1="84" x2="870" y1="{bottom}" y2="{bottom}" stroke="#33302b" stroke-width="1.5"/>
+      {bar(314.0, 4.0, span, heights, color)}
+      <text y="{middle - 21.0}" stroke="#fff" stroke-width="5" paint-order="stroke">
+        <tspan x="326" font-weight="bold">Creosote forms</tspan>
+        <tspan x="326" dy="15">{meters(span.bottom)} to {meters(span.top)}</tspan>
+      </text>
+      """
+  })
+}
+
+fn bar(x: F64, width: F64, span: Span, heights: Axis, color: Color) -> Html {
+  top = heights.pixel(F64(span.top))
+  height = (heights.pixel(F64(span.bottom)) - top).round_to(2)
+  """
+    <rect x="{x}" y="{top}" width="{width}" height="{height}" fill="{color}"/>
+    """
+}
