@@ -3,6 +3,7 @@ import colors { Color }
 import markup
 import ./axis { Axis }
 import ./cells { Span }
+import ./chart
 import ./flue { Flue, Material }
 import ./palette { Scale }
 import ./report { celsius, meters }
@@ -31,6 +32,7 @@ pub fn draw(section: Section) -> Text {
     {stove}
     <g id="rings">{rings(section.flue)}</g>
     <g id="cells" shape-rendering="crispEdges">{stripes(section, scale, heights)}</g>
+    {chart.draw(section, scale, heights)}
     <g id="bands">{band_marks(section, scale, heights)}</g>
     </svg>
 
