@@ -8,6 +8,8 @@
   band, and it reaches the top. All of the flue is taken to stand in the outside air.
 - **Which kind of moisture?** We take the water's share of the wet log's weight. Many meters show
   water over dry weight instead: their 25% is our 20%.
+- **Which dew point?** We take that of the gas's water, since the spec ties it to the fuel's
+  moisture. Tar can also settle on a wall that's warmer than that, and isn't marked.
 
 ## Rules that must always hold
 1. Condensation starts at the lowest cell whose wall is below the dew point, and I'm told "none"
@@ -19,3 +21,17 @@
    bands are in order and never overlap.
 5. My customer is never shown a dry wall where it's wet: the picture and the printed answer agree
    with the cells.
+
+## Other rules that a user would notice
+- A cell's temperatures are those at its top, where it's coldest, and the onset is the height of its
+  bottom. So the onset is up to one cell below the exact crossing, and never above it.
+- A wall exactly at the dew point is dry. The comparison comes before any rounding for print.
+- The dew point is the same all the way up, for sea level and 2.5 times the air that the fire uses.
+- These are refused: gas colder than the outside air, a temperature below absolute zero, moisture of
+  100% or more, a size or burn rate of 0 or less, and negative insulation or moisture.
+- Sizes have no upper limit. A cell takes about 50 bytes, and a run whose cells don't fit in memory
+  ends by saying so.
+- An unlined flue's insulation goes around the outside of its brick.
+- The dew point always has the same pale color, with blue below it and orange to red above. The ends
+  of the scale depend on the flue, so each picture has its own key.
+- The picture is saved before anything is printed, so a failed save prints no answer.
