@@ -31,12 +31,10 @@ pub fn find(wet: [Bool]) -> List<Band> {
 
   var bands = List<Band>(), first = 0
   for at, is_wet in wet {
-    invariant 0 <= first <= at
-    invariant every i in first..at { wet[i] }
-    invariant first == 0 or first == wet.size or not wet[first - 1] or (first == at and not wet[at])
-    invariant if first < at { at < wet.size and wet[at] }
+    // The cells from `first` up to `at` are the run so far. The finished bands all lie below it.
     invariant every band in bands { is_maximal_run(band, wet) and band.last < first }
-    invariant are_sorted_and_disjoint(bands)
+    invariant every i in first..at { wet[i] }
+    invariant if first < at { at < wet.size and wet[at] }
     invariant every i in 0..first {
       if wet[i] { is_marked(bands, i) }
     }

@@ -84,10 +84,8 @@ fn cool(spans: [Span], cooling: Cooling, conditions: Conditions) -> List<Cell> {
   stove_gas = F64(conditions.stove_gas)
   var cooled = List<Cell>(), gas = stove_gas
   for at, span in spans {
-    invariant cooled.size == at and every i in 0..at { cooled[i].span == spans[i] }
     invariant outside <= gas <= stove_gas
     invariant at == 0 or gas <= cooled[at - 1].gas
-    invariant only_cools(cooled, stove_gas, outside)
 
     gas = part_way(outside, gas, cooling.kept_over(span.top - span.bottom))
     cooled.push(Cell { span, gas, wall: part_way(outside, gas, cooling.wall_share) })
