@@ -49,8 +49,9 @@ These hold for every section that the program works out:
 - The bands are maximal runs of cells below the dew point, sorted and disjoint, and every such cell
   is in one.
 
-The proofs of the temperatures rely on one check at run time: that each cooling factor is from 0
-to 1.
+The proofs of the temperatures rely on checks at run time: that the share of heat that the gas keeps
+and the share that the wall has are each from 0 to 1, and that the temperatures going into each step
+are in order and within ±10¹⁸ °C, which is more than an option can hold.
 
 ## What's only tested
 - The physics. The dew point and the heat loss are compared with steam tables and calculations by
