@@ -47,3 +47,23 @@ test "the insulation goes between the liner and the brick" {
   expect six_inch(:clay, 25).rings().map(ring => ring.material) == [:clay, :mineral_wool, :brick]
   expect six_inch(:steel, 0).rings() == [Ring { material: :steel, thickness_mm: 0.5 }]
 }
+
+// By hand, in m K/W. A ring has ln(outer / inner) / (2π k), and the outside 1 / (23 π diameter).
+test "each liner's wall matches a calculation by hand" {
+  (liner, insulation, of_liner, of_wool, of_brick, of_outside) = each(
+    (Liner.steel, 0, 0.000066, 0.0, 0.0, 0.091653),
+    (Liner.steel, 25, 0.000066, 0.758705, 0.0, 0.068854),
+    (Liner.flexible, 0, 0.000026, 0.0, 0.168262, 0.039496),
+    (Liner.flexible, 25, 0.000026, 0.761336, 0.137699, 0.034564),
+    (Liner.clay, 0, 0.029017, 0.0, 0.148654, 0.036420),
+    (Liner.clay, 25, 0.029017, 0.650208, 0.124480, 0.032185),
+    (Liner.pumice, 0, 0.228930, 0.0, 0.137897, 0.034599),
+    (Liner.pumice, 25, 0.228930, 0.591907, 0.116936, 0.030755),
+    (Liner.unlined, 0, 0.168565, 0.0, 0.0, 0.039542),
+    (Liner.unlined, 25, 0.168565, 0.354203, 0.0, 0.034599),
+  )
+
+  cooling = six_inch(liner, insulation).cooling(0.007)
+  wall = cooling.wall_share * cooling.length_mm / 7560.0
+  expect (wall - (of_liner + of_wool + of_brick + of_outside)).abs() < 2e-6
+}
