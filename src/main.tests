@@ -1,5 +1,7 @@
 // These tests run the real main on a simulated machine.
 import server/scenarios { CommandResult, read_file, run_command }
+import ./model
+import ./samples { House, Sample }
 
 fn with_tool(scene: fn()) { scenarios.run(main, autostart: false, scene) }
 
@@ -38,12 +40,36 @@ test "a band ends with the short top cell" with scenarios {
   })
 }
 
+// By hand, the wall meets the dew point at 1,490 mm in the narrower bore.
+test "the bore and the liner each move the onset" with scenarios {
+  (change, onset) = each(("--diameter 100", "1.4 m"), ("--liner pumice", "4.9 m"))
+  with_tool(() => {
+    expect run_command("{clay} {change}").stdout.contains("onset: {onset} (")
+  })
+}
+
 test "a frost, wet wood or a smoldering fire each bring the onset down" with scenarios {
   (change, onset) =
     each(("--outside -20", "0 m"), ("--moisture 40", "0.5 m"), ("--burn-rate 1", "0.8 m"))
 
   with_tool(() => {
     expect run_command("{clay} {change}").stdout.contains("onset: {onset} (")
+  })
+}
+
+fn options_for(house: House) -> Text {
+  [
+    "--height {Meters.units(house.height)} --diameter {house.diameter} --liner {house.liner.name}",
+    "--insulation {house.insulation} --outside {house.outside} --gas {house.outside + house.rise}",
+    "--moisture {house.moisture} --burn-rate {house.burn_rate} --cell {house.cell_height}",
+  ].join(" ")
+}
+
+test "the command prints what a plain model does" (sample: Sample) with scenarios {
+  house = sample.house()
+  with_tool(() => {
+    expect run_command(options_for(house)) == CommandResult { stdout: model.answer(house) }
+    expect read_file("flue.svg") == picture.draw(house.section())
   })
 }
 

@@ -1,4 +1,4 @@
-import ./samples { House, clay_flue, insulated_flue, winter }
+import ./samples { Sample, clay_flue, insulated_flue, winter }
 
 fn between(text: Str, before: Str, after: Str) -> Text {
   (_, some(rest)) = text.cut_text(before) else panic("{before} is missing")
@@ -29,8 +29,8 @@ test "the headline gives the answer" {
   expect draw(Section(insulated_flue, winter, 100)).contains(">No condensation")
 }
 
-test "the stripes fill the flue, and each cell has its wall's color" (house: House) {
-  section = house.section()
+test "the stripes fill the flue, and each cell has its wall's color" (sample: Sample) {
+  section = sample.house().section()
   drawn = bars(draw(section), "cells")
   scale = Scale.spanning(section.top_cell().wall, section.dew_point, section.cells[0].wall)
   var at = 0
@@ -43,11 +43,11 @@ test "the stripes fill the flue, and each cell has its wall's color" (house: Hou
     }
   }
 
-  expect at == drawn.size - 1 and is_at(drawn[at].top, house.height, section)
+  expect at == drawn.size - 1 and is_at(drawn[at].top, section.flue.height, section)
 }
 
-test "the marks cover exactly the wet cells" (house: House) {
-  section = house.section()
+test "the marks cover exactly the wet cells" (sample: Sample) {
+  section = sample.house().section()
   marks = bars(draw(section), "bands")
   wet = section.cells.filter(cell => cell.wall < section.dew_point)
   expect marks.is_empty() == wet.is_empty()

@@ -1,6 +1,7 @@
 // Flues and fires that several modules' tests use.
-import ./combustion
-import ./flue { Flue }
+import random
+import ./combustion { Hundredths, Tenths }
+import ./flue { Flue, Liner }
 import ./section { Conditions }
 
 pub const clay_flue = Flue { height: 8000, diameter: 150, liner: :clay, insulation: 0 }
@@ -11,30 +12,65 @@ type Height = Int where 1 <= it <= 30_000
 type CellHeight = Int where 20 <= it <= 3000
 type Diameter = Int where 80 <= it <= 400
 type Thickness = Int where 0 <= it <= 100
-type Outside = Int where -40 <= it <= 40
-type Rise = Int where 0 <= it <= 500
+type Outside = Tenths where -40 <= it <= 40
+type Rise = Tenths where 0 <= it <= 500
+type BurnRate = Hundredths where 0.1 <= it <= 20
 
 // A generated flue of a size that houses have.
 pub data House {
   height: Height,
   cell_height: CellHeight,
   diameter: Diameter,
-  liner: flue.Liner,
+  liner: Liner,
   insulation: Thickness,
   outside: Outside,
   rise: Rise,
   moisture: combustion.Moisture,
+  burn_rate: BurnRate,
 }
 
 pub fn House.section(self) -> section.Section {
   section.Section(
     Flue { height: @height, diameter: @diameter, liner: @liner, insulation: @insulation },
     Conditions {
-      ..winter,
-      outside: section.Celsius(@outside),
-      stove_gas: section.Celsius(@outside + @rise),
+      outside: @outside,
+      stove_gas: @outside + @rise,
       moisture: @moisture,
+      burn_rate: @burn_rate,
     },
     @cell_height,
   )
+}
+
+// A generated House leans toward the ends of its ranges, so it's seldom wet for only part of its
+// height. A typical one often is.
+pub type Sample = generated(House) | typical(seed: u64)
+
+pub fn Sample.house(self) -> House {
+  match self {
+    :generated(house) => house
+    :typical(seed) => typical_house(seed)
+  }
+}
+
+fn typical_house(seed: u64) -> House {
+  var rng = random.new(seed)
+  House {
+    height: rng.between(4000, 15_000),
+    cell_height: rng.between(20, 400),
+    diameter: rng.between(100, 250),
+    liner: Liner.all[rng.below(Liner.all.size)],
+    insulation: if rng.chance(0.5) { 0 } else { rng.between(1, 50) },
+    outside: Tenths.units(rng.between(-200, 150)),
+    rise: Tenths.units(rng.between(1200, 3500)),
+    moisture: Tenths.units(rng.between(100, 400)),
+    burn_rate: Hundredths.units(rng.between(80, 600)),
+  }
+}
+
+test "typical houses are often dry, often wet for part of their height, and sometimes all wet" {
+  onsets = List.filled_by(100, seed => typical_house(u64(seed)).section().onset())
+  expect onsets.count(onset => onset is none) >= 20
+  expect onsets.count(onset => onset is some(cell) and cell > 0) >= 20
+  expect onsets.count(onset => onset == 0) >= 5
 }

@@ -1,4 +1,4 @@
-import ./samples { House, clay_flue, insulated_flue, winter }
+import ./samples { House, Sample, clay_flue, insulated_flue, winter }
 
 // By hand: the cooling length is 5,762 mm and the wall has 28.75% of the gas's excess, so it starts
 // at 57.5 °C, and meets the dew point of 43.51 °C at 1,606 mm.
@@ -35,7 +35,7 @@ test "a wall exactly at the dew point is dry" {
 
 test "every cell lies on one exponential curve" (house: House) {
   section = house.section()
-  cooling = section.flue.cooling(combustion.burn(house.moisture, winter.burn_rate).flow)
+  cooling = section.flue.cooling(combustion.burn(house.moisture, house.burn_rate).flow)
   for cell in section.cells {
     excess = F64(house.rise) * (-F64(cell.span.top) / cooling.length_mm).exp()
     expect (cell.gas - F64(house.outside) - excess).abs() < 1e-8
@@ -43,7 +43,8 @@ test "every cell lies on one exponential curve" (house: House) {
   }
 }
 
-test "coarse cells never hide a wet wall" (house: House) {
+test "coarse cells never hide a wet wall" (sample: Sample) {
+  house = sample.house()
   coarse = house.section()
   fine = Section(coarse.flue, coarse.conditions, 1)
   expect coarse.onset() == fine.onset().map(millimeter => millimeter / house.cell_height)
