@@ -1,27 +1,27 @@
+import ./drawn { elements, group }
 import ./samples { Sample, clay_flue, insulated_flue, winter }
-
-fn between(text: Str, before: Str, after: Str) -> Text {
-  (_, some(rest)) = text.cut_text(before) else panic("{before} is missing")
-  rest.cut_text(after).0
-}
-
-fn number(element: Str, attribute: Str) -> F64 {
-  between(element, " {attribute}=\"", "\"").to_float() else panic("{attribute} isn't a number")
-}
 
 data Bar { top: F64, bottom: F64, fill: Text }
 
 // Reads back the rectangles of one group.
-fn bars(svg: Str, group: Str) -> List<Bar> {
-  between(svg, "<g id=\"{group}\"", "</g>").split_text("<rect").list()[1..].map(rect => {
-    top = number(rect, "y")
-    Bar { top, bottom: top + number(rect, "height"), fill: between(rect, "fill=\"", "\"") }
+fn bars(svg: Str, id: Str) -> List<Bar> {
+  elements(group(svg, id), "rect").map(rect => {
+    top = rect.number("y")
+    Bar { top, bottom: top + rect.number("height"), fill: rect.get("fill") }
   })
 }
 
 fn is_at(pixel: F64, millimeters: Int, section: Section) -> Bool {
-  (pixel - (640.0 - 500.0 * F64(millimeters) / F64(section.flue.height))).abs() < 0.011
+  drawn.is_at(pixel, millimeters, section.flue.height)
 }
+
+// Returns the heights that the wet cells run between, without looking at the bands.
+fn wet_span(section: Section) -> Span? {
+  wet = section.cells.filter(cell => cell.wall < section.dew_point)
+  Span { bottom: (try wet.first()).span.bottom, top: (try wet.last()).span.top }
+}
+
+fn in_meters(millimeters: Int) -> Text { "{F64(millimeters) / 1000.0} m" }
 
 test "the headline gives the answer" {
   expect draw(Section(clay_flue, winter, 100)).contains(">Condensation starts 1.6 m above the")
@@ -29,21 +29,58 @@ test "the headline gives the answer" {
   expect draw(Section(insulated_flue, winter, 100)).contains(">No condensation")
 }
 
+test "the headline and the title agree with the cells" (sample: Sample) {
+  section = sample.house().section()
+  svg = draw(section)
+  expected = match wet_span(section) {
+    none => "No condensation: the wall stays at or above the dew point"
+    some(wet) if wet.bottom == 0 => "Condensation starts at the bottom of the flue"
+    some(wet) => "Condensation starts {in_meters(wet.bottom)} above the stove"
+  }
+
+  expect elements(svg, "text")[0].text == expected
+  expect drawn.between(svg, "<title>", "</title>") == expected
+}
+
+test "the heading says what was entered" {
+  conditions = section.Conditions { outside: -5.5, stove_gas: 180, moisture: 22.5, burn_rate: 3.25 }
+  texts = elements(draw(Section(insulated_flue, conditions, 100)), "text")
+  expect texts[1].text == "8 m high, 150 mm bore, pumice liner in brick, 50 mm of insulation"
+  expect texts[2].text
+    == "Gas leaves the stove at 180.0 °C, with -5.5 °C outside, "
+      + "burning 3.25 kg of wood an hour at 22.5% moisture"
+}
+
+test "each height's label and line are at that height" (sample: Sample) {
+  section = sample.house().section()
+  svg = draw(section)
+  labels = elements(svg, "text").filter(text => text.has("text-anchor", "end"))
+  lines =
+    elements(svg, "line").filter(line => line.has("x1", "84") and line.has("stroke", "#e4e1da"))
+  expect labels.size >= 2 and lines.size == labels.size
+  for at, label in labels {
+    height = Int((1000.0 * label.amount(" m")).round())
+    for y in [label.number("y"), lines[at].number("y1"), lines[at].number("y2")] {
+      expect is_at(y, height, section)
+    }
+  }
+}
+
 test "the stripes fill the flue, and each cell has its wall's color" (sample: Sample) {
   section = sample.house().section()
-  drawn = bars(draw(section), "cells")
+  shown = bars(draw(section), "cells")
   scale = Scale.spanning(section.top_cell().wall, section.dew_point, section.cells[0].wall)
   var at = 0
-  expect is_at(drawn[0].bottom, 0, section)
+  expect is_at(shown[0].bottom, 0, section)
   for cell in section.cells {
-    expect drawn[at].fill == "{palette.css(scale.shade(cell.wall))}"
-    if is_at(drawn[at].top, cell.span.top, section) and at + 1 < drawn.size {
+    expect shown[at].fill == "{palette.css(scale.shade(cell.wall))}"
+    if is_at(shown[at].top, cell.span.top, section) and at + 1 < shown.size {
       at += 1
-      expect is_at(drawn[at].bottom, cell.span.top, section)
+      expect is_at(shown[at].bottom, cell.span.top, section)
     }
   }
 
-  expect at == drawn.size - 1 and is_at(drawn[at].top, section.flue.height, section)
+  expect at == shown.size - 1 and is_at(shown[at].top, section.flue.height, section)
 }
 
 test "the marks cover exactly the wet cells" (sample: Sample) {
@@ -55,6 +92,50 @@ test "the marks cover exactly the wet cells" (sample: Sample) {
     expect is_at(mark.bottom, wet[0].span.bottom, section)
     expect is_at(mark.top, wet[wet.size - 1].span.top, section)
   }
+}
+
+test "a band's label gives its heights, and its line is where it starts" (sample: Sample) {
+  section = sample.house().section()
+  marks = group(draw(section), "bands")
+  words = elements(marks, "tspan").map(tspan => tspan.text)
+  lines = elements(marks, "line")
+  wet = wet_span(section) else {
+    expect words.is_empty() and lines.is_empty()
+    return
+  }
+
+  expect words == ["Creosote forms", "{in_meters(wet.bottom)} to {in_meters(wet.top)}"]
+  expect lines.size == 1
+  expect ["y1", "y2"].all(end => is_at(lines[0].number(end), wet.bottom, section))
+
+  // The label's two lines of text sit just above the middle of the band.
+  middle = elements(marks, "text")[0].number("y") + 21.0
+  expect is_at(2.0 * middle - lines[0].number("y1"), wet.top, section)
+}
+
+test "a band is a dark deposit on both faces of the bore, over the shading" {
+  svg = draw(Section(clay_flue, winter, 100))
+  expect elements(group(svg, "cells"), "rect")
+    .all(rect => rect.has("x", "158") and rect.has("width", "84"))
+  marks = elements(group(svg, "bands"), "rect")
+  expect marks.map(rect => (rect.number("x"), rect.number("width")))
+    == [(158.0, 9.0), (233.0, 9.0), (314.0, 4.0)]
+  expect marks.all(rect => rect.has("fill", "#3a1e13"))
+  expect drawn.between(svg, "<g id=\"cells\"", "</svg>").contains("<g id=\"bands\"")
+}
+
+test "the rings are drawn outward from the bore, on both sides" {
+  rects = elements(group(draw(Section(insulated_flue, winter, 100)), "rings"), "rect")
+
+  // The wall's 175 mm are squeezed into 56 pixels.
+  expect rects.map(rect => "{rect.get("x")}+{rect.get("width")} {rect.get("fill")}") == [
+    "150+8 #9a9a94",
+    "242+8 #9a9a94",
+    "134+16 url(#wool)",
+    "250+16 url(#wool)",
+    "102+32 url(#brick)",
+    "266+32 url(#brick)",
+  ]
 }
 
 test "any flue and fire can be drawn" (flue: Flue, conditions: section.Conditions) {
