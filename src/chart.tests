@@ -1,4 +1,7 @@
-import ./samples { House, clay_flue, winter }
+import ./drawn { elements, is_at }
+import ./flue { Flue }
+import ./picture
+import ./samples { House, Sample, clay_flue, winter }
 
 const heights = Axis { low: 0, high: 8000, start: 800.0, end: 0.0 }
 const degrees = Axis { low: 0, high: 200, start: 0.0, end: 200.0 }
@@ -26,5 +29,111 @@ test "both lines and the dew point stay on the chart" (house: House) {
   expect left < axis.pixel(section.dew_point) < right
   for cell in section.cells {
     expect left <= axis.pixel(cell.wall) <= axis.pixel(cell.gas) <= right
+  }
+}
+
+// A finished picture, with its temperatures read as a customer would: from the labels under it.
+data Chart { svg: Text, labels: List<drawn.Element> }
+
+fn chart_of(section: Section) -> Chart {
+  svg = picture.draw(section)
+  Chart { labels: elements(svg, "text").filter(text => text.text.ends_with("°")), svg }
+}
+
+fn Chart.degrees_at(self, x: F64) -> F64 {
+  first = @labels[0]
+  last = @labels[@labels.size - 1]
+  share = (x - first.number("x")) / (last.number("x") - first.number("x"))
+  first.amount("°") + share * (last.amount("°") - first.amount("°"))
+}
+
+// Allows a twentieth of a pixel, since the labels' places are rounded too.
+fn Chart.shows(self, x: F64, temperature: F64) -> Bool {
+  @degrees_at(x - 0.05) < temperature < @degrees_at(x + 0.05)
+}
+
+test "each temperature's label and line are at that temperature" (sample: Sample) {
+  chart = chart_of(sample.house().section())
+  lines = elements(chart.svg, "line").filter(line => line.has("y2", "664"))
+  expect chart.labels.size >= 3 and lines.size == chart.labels.size
+  for at, label in chart.labels {
+    for x in [label.number("x"), lines[at].number("x1"), lines[at].number("x2")] {
+      expect chart.shows(x, label.amount("°"))
+    }
+  }
+}
+
+test "the dew point's line and label are at the dew point" (sample: Sample) {
+  section = sample.house().section()
+  chart = chart_of(section)
+  line = drawn.named(chart.svg, "line", "dew-point")
+  [label] = elements(chart.svg, "text").filter(text => text.text.starts_with("Dew point")) else {
+    panic("the dew point should have one label")
+  }
+
+  expect label.text == "Dew point {section.dew_point.to_fixed(1)} °C"
+  for x in [line.number("x1"), line.number("x2"), label.number("x")] {
+    expect chart.shows(x, section.dew_point)
+  }
+}
+
+test "the lines pass through each cell's gas and wall" (sample: Sample) {
+  house = sample.house()
+  section = House { ..house, height: min(house.height, 500 * house.cell_height) }.section()
+  height = section.flue.height
+  chart = chart_of(section)
+  gas = drawn.named(chart.svg, "polyline", "gas").points()
+  wall = drawn.named(chart.svg, "polyline", "wall").points()
+  expect gas.size == section.cells.size + 1 and wall.size == 2 * section.cells.size
+  expect chart.shows(gas[0].0, F64(section.conditions.stove_gas)) and is_at(gas[0].1, 0, height)
+  for at, cell in section.cells {
+    for ((x, y), temperature, millimeters) in [
+      (gas[at + 1], cell.gas, cell.span.top),
+      (wall[2 * at], cell.wall, cell.span.bottom),
+      (wall[2 * at + 1], cell.wall, cell.span.top),
+    ] {
+      expect chart.shows(x, temperature) and is_at(y, millimeters, height)
+    }
+  }
+}
+
+test "a step of many cells shows its coldest, and is at most two pixels tall" {
+  section = Section(Flue { ..clay_flue, height: each(501, 1000, 1001, 8000) }, winter, 1)
+  chart = chart_of(section)
+  corners = drawn.named(chart.svg, "polyline", "wall").points()
+  var bottom = 0
+  for step in corners.chunks(2) {
+    top = Int(((640.0 - step[1].1) / 500.0 * F64(section.flue.height)).round())
+    coldest = section.cells[bottom..top].map(cell => cell.wall).min() else panic("an empty step")
+    expect is_at(step[0].1, bottom, section.flue.height) and step[0].1 - step[1].1 < 2.011
+    expect step.all(((x, _)) => chart.shows(x, coldest))
+    bottom = top
+  }
+
+  expect bottom == section.flue.height
+}
+
+test "the key has each temperature's color above it, and spans every wall" (sample: Sample) {
+  section = sample.house().section()
+  chart = chart_of(section)
+  walls = section.cells.map(cell => cell.wall).sorted()
+  scale = Scale.spanning(walls[0], section.dew_point, walls[walls.size - 1])
+  swatches = elements(chart.svg, "rect").filter(rect => rect.has("y", "6"))
+  each_swatch = (scale.hot - scale.cold) / F64(swatches.size)
+  expect swatches.size >= 50
+  for at, swatch in swatches {
+    cold_edge = scale.cold + F64(at) * each_swatch
+    expect chart.shows(swatch.number("x"), cold_edge)
+    expect chart.shows(swatch.number("x") + swatch.number("width"), cold_edge + each_swatch)
+    expect swatch.get("fill") == "{palette.css(scale.shade(cold_edge + each_swatch / 2.0))}"
+  }
+}
+
+test "the legend gives each line its own color" {
+  svg = picture.draw(Section(clay_flue, winter, 100))
+  for (id, name) in [("gas", "Flue gas"), ("wall", "Inner wall")] {
+    color = drawn.named(svg, "polyline", id).get("stroke")
+    sample = elements(svg.cut_text(name).0, "path").last() else panic("{name} has no sample")
+    expect sample.get("stroke") == color
   }
 }

@@ -24,3 +24,11 @@ test "a tinted wall is much darker than a bare one" {
     expect tint(bare).g < bare.g / 2
   }
 }
+
+test "a wet wall is always bluer than the dew point's color, and a dry one never is" {
+  for tenths in 0..=1500 {
+    wall = F64(tenths) / 10.0
+    color = scale.shade(wall)
+    expect (color.b / color.r > pale.b / pale.r) == (wall < 44.0)
+  }
+}
