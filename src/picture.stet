@@ -20,7 +20,7 @@ const deposit_width = 9.0
 
 pub fn draw(section: Section) -> Text {
   heights = Axis { low: 0, high: section.flue.height, start: flue_bottom, end: flue_top }
-  scale = Scale.spanning(section.top_cell().wall, section.dew_point, section.cells[0].wall)
+  scale = scale_for(section)
   picture: Html = """
     <svg xmlns="http://www.w3.org/2000/svg" width="900" height="780" viewBox="0 0 900 780"
       font-family="Helvetica, Arial, sans-serif" font-size="13" fill="#33302b">
@@ -39,6 +39,14 @@ pub fn draw(section: Section) -> Text {
     """
 
   picture.xml()
+}
+
+fn scale_for(section: Section) -> Scale {
+  // No wall is off either end of the colors, and they turn from wet to dry at the dew point.
+  claim every cell in section.cells { result.cold <= cell.wall <= result.hot }
+  claim result.dew_point == section.dew_point
+
+  Scale.spanning(section.coldest_wall(), section.dew_point, section.hottest_wall())
 }
 
 fn headline(section: Section) -> Text {

@@ -4,11 +4,11 @@ import ./flue { Flue }
 import ./section { Section }
 
 pub fn summary(section: Section) -> Text {
-  top = section.top_cell()
+  top_gas = section.top_cell().gas
   stove_gas = F64(section.conditions.stove_gas)
   var text = "Flue: {describe(section.flue)}\n"
-  text += "Gas: {celsius(stove_gas)} at the stove, {celsius(top.gas)} at the top\n"
-  text += "Coldest wall: {celsius(top.wall)}\n"
+  text += "Gas: {celsius(stove_gas)} at the stove, {celsius(top_gas)} at the top\n"
+  text += "Coldest wall: {celsius(section.coldest_wall())}\n"
   text += "Dew point: {celsius(section.dew_point)}\n"
   text += "Condensation onset: {describe_onset(section)}\n"
   for band in section.bands {

@@ -26,6 +26,7 @@ pub type Section {
   pub readonly bands: List<Band>,
 }
   claim @cells.size >= 1
+  claim only_cools(@cells, F64(@conditions.stove_gas), F64(@conditions.outside))
   claim every band in @bands { bands.is_maximal_run(band, wet_flags(@cells, @dew_point)) }
   claim bands.are_sorted_and_disjoint(@bands)
   claim every i, cell in @cells { (cell.wall < @dew_point) == bands.is_marked(@bands, i) }
@@ -35,16 +36,19 @@ spec fn wet_flags(cells_up: [Cell], dew_point: F64) -> [Bool] {
 }
 
 // Says that the gas never rises, from the stove on, and never falls below the outside air, and that
-// each wall is between the two.
+// each wall is between the two, and no warmer than any wall below it.
 spec fn only_cools(cells_up: [Cell], stove_gas: F64, outside: F64) -> Bool {
   (every cell in cells_up { outside <= cell.wall <= cell.gas <= stove_gas })
-    and every i in 1..cells_up.size { cells_up[i].gas <= cells_up[i - 1].gas }
+    and every j in 0..cells_up.size {
+      every i in 0..j {
+        cells_up[j].gas <= cells_up[i].gas and cells_up[j].wall <= cells_up[i].wall
+      }
+    }
 }
 
 pub fn Section.new(flue: Flue, conditions: Conditions, cell_height: Millimeters) -> Section {
   claim result.flue == flue and result.conditions == conditions
   claim cells.covers(result.cells.map(cell => cell.span), flue.height, cell_height)
-  claim only_cools(result.cells, F64(conditions.stove_gas), F64(conditions.outside))
 
   gas = combustion.burn(conditions.moisture, conditions.burn_rate)
   cooled = cool(cells.split(flue.height, cell_height), flue.cooling(gas.flow), conditions)
@@ -76,6 +80,20 @@ pub fn Section.span_of(self, band: Band) -> Span {
 
 pub fn Section.top_cell(self) -> Cell { @cells[@cells.size - 1] }
 
+pub fn Section.coldest_wall(self) -> F64 {
+  claim any cell in @cells { cell.wall == result }
+  claim every cell in @cells { result <= cell.wall }
+
+  @top_cell().wall
+}
+
+pub fn Section.hottest_wall(self) -> F64 {
+  claim any cell in @cells { cell.wall == result }
+  claim every cell in @cells { cell.wall <= result }
+
+  @cells[0].wall
+}
+
 fn cool(spans: [Span], cooling: Cooling, conditions: Conditions) -> List<Cell> {
   claim result.map(cell => cell.span) == spans
   claim only_cools(result, F64(conditions.stove_gas), F64(conditions.outside))
@@ -85,9 +103,13 @@ fn cool(spans: [Span], cooling: Cooling, conditions: Conditions) -> List<Cell> {
   var cooled = List<Cell>(), gas = stove_gas
   for at, span in spans {
     invariant outside <= gas <= stove_gas
-    invariant at == 0 or gas <= cooled[at - 1].gas
+    invariant only_cools(cooled, stove_gas, outside)
+    invariant at == 0 or identical(gas, cooled[at - 1].gas)
+    invariant at == 0 or identical(cooled[at - 1].wall, part_way(outside, gas, cooling.wall_share))
 
+    spec gas_below = gas
     gas = part_way(outside, gas, cooling.kept_over(span.top - span.bottom))
+    proof part_way_keeps_order(outside, gas, gas_below, cooling.wall_share)
     cooled.push(Cell { span, gas, wall: part_way(outside, gas, cooling.wall_share) })
   }
 
@@ -100,4 +122,10 @@ fn part_way(cold: F64, hot: F64, share: Share) -> F64 {
 
   // With a share of 1, rounding alone can put the sum just above `hot`.
   min(cold + (hot - cold) * share, hot)
+}
+
+// Rounding never gives cooler gas a warmer wall.
+proof fn part_way_keeps_order(cold: F64, warm: F64, hot: F64, share: Share) {
+  require -1e18 <= cold <= warm <= hot <= 1e18
+  claim part_way(cold, warm, share) <= part_way(cold, hot, share)
 }
