@@ -20,9 +20,17 @@ pub spec fn covers(spans: [Span], height: Int, cell_height: Int) -> Bool {
     }
 }
 
+// Says that each span is wholly above all of those before it.
+pub spec fn are_stacked(spans: [Span]) -> Bool {
+  every j in 0..spans.size {
+    every i in 0..j { spans[i].top <= spans[j].bottom }
+  }
+}
+
 // Returns the cells from the bottom up.
 pub fn split(height: Millimeters, cell_height: Millimeters) -> List<Span> {
   claim covers(result, height, cell_height)
+  claim are_stacked(result)
 
   List.filled_by(height.ceil_div(cell_height), i => {
     bottom = i * cell_height

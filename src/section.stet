@@ -21,11 +21,14 @@ pub data Cell { span: Span, gas: F64, wall: F64 }
 pub type Section {
   pub readonly flue: Flue,
   pub readonly conditions: Conditions,
+  pub readonly cell_height: Millimeters,
   pub readonly dew_point: F64,
   pub readonly cells: List<Cell>,
   pub readonly bands: List<Band>,
 }
   claim @cells.size >= 1
+  claim cells.covers(@cells.map(cell => cell.span), @flue.height, @cell_height)
+  claim cells.are_stacked(@cells.map(cell => cell.span))
   claim only_cools(@cells, F64(@conditions.stove_gas), F64(@conditions.outside))
   claim every band in @bands { bands.is_maximal_run(band, wet_flags(@cells, @dew_point)) }
   claim bands.are_sorted_and_disjoint(@bands)
@@ -48,12 +51,19 @@ spec fn only_cools(cells_up: [Cell], stove_gas: F64, outside: F64) -> Bool {
 
 pub fn Section.new(flue: Flue, conditions: Conditions, cell_height: Millimeters) -> Section {
   claim result.flue == flue and result.conditions == conditions
-  claim cells.covers(result.cells.map(cell => cell.span), flue.height, cell_height)
+  claim result.cell_height == cell_height
 
   gas = combustion.burn(conditions.moisture, conditions.burn_rate)
   cooled = cool(cells.split(flue.height, cell_height), flue.cooling(gas.flow), conditions)
   wet = cooled.map(cell => cell.wall < gas.dew_point)
-  Section { flue, conditions, dew_point: gas.dew_point, cells: cooled, bands: bands.find(wet) }
+  Section {
+    flue,
+    conditions,
+    cell_height,
+    dew_point: gas.dew_point,
+    cells: cooled,
+    bands: bands.find(wet),
+  }
 }
 
 // Returns the index of the cell in which condensation starts.
@@ -75,7 +85,27 @@ pub fn Section.onset(self) -> Int? {
 pub fn Section.span_of(self, band: Band) -> Span {
   require band.first <= band.last < @cells.size
 
+  // The span holds the whole of each of the band's cells, and no part of any other.
+  claim 0 <= result.bottom < result.top <= @flue.height
+  claim every i, cell in @cells {
+    if band.first <= i <= band.last {
+      result.bottom <= cell.span.bottom and cell.span.top <= result.top
+    } else {
+      cell.span.top <= result.bottom or result.top <= cell.span.bottom
+    }
+  }
+
   Span { bottom: @cells[band.first].span.bottom, top: @cells[band.last].span.top }
+}
+
+// The wall only gets colder going up, so a wet flue has one band, from the onset to the top.
+pub proof fn is_wet_from_onset_up(section: Section) {
+  claim match section.onset() {
+    none => section.bands.size == 0
+    some(onset) => section.bands.size == 1
+      and section.bands[0].first == onset
+      and section.bands[0].last == section.cells.size - 1
+  }
 }
 
 pub fn Section.top_cell(self) -> Cell { @cells[@cells.size - 1] }

@@ -25,6 +25,7 @@ test "a wall exactly at the dew point is dry" {
   section = Section {
     flue: clay_flue,
     conditions: winter,
+    cell_height: 8000,
     dew_point: 45.0,
     cells: [cell],
     bands: [],
