@@ -38,6 +38,13 @@ Options is cli.Cli {
 }
 
 fn Options.section(self) -> Section {
+  // Every option is used as it was given.
+  claim result.flue.height == @height.units and result.flue.diameter == @diameter
+  claim result.flue.liner == @liner and result.flue.insulation == @insulation
+  claim result.conditions.outside == @outside and result.conditions.stove_gas == @gas
+  claim result.conditions.moisture == @moisture and result.conditions.burn_rate == @burn_rate
+  claim result.cell_height == @cell
+
   Section(
     Flue { height: @height.units, diameter: @diameter, liner: @liner, insulation: @insulation },
     Conditions { outside: @outside, stove_gas: @gas, moisture: @moisture, burn_rate: @burn_rate },
@@ -47,6 +54,16 @@ fn Options.section(self) -> Section {
 
 fn main() -> u8 {
   options = cli.read<Options>("flue") catch e { return cli.report(e) }
+  answer(options)
+}
+
+// Saves the picture, prints the summary and returns the exit code.
+fn answer(options: Options) -> u8 {
+  // The picture and the words are of the same section, and the words only follow a saved picture.
+  claim before io.save(_, svg) { svg == picture.draw(options.section()).bytes }
+  claim before io.write_stdout(_) { io.save returned _ }
+  claim if result == 0 { io.printed() == report.summary(options.section()).bytes }
+
   section = options.section()
   out: Path = options.out?.path() else "flue.svg"
   io.save(out, picture.draw(section)) catch e {

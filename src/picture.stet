@@ -50,6 +50,16 @@ fn scale_for(section: Section) -> Scale {
 }
 
 fn headline(section: Section) -> Text {
+  claim result.starts_with("No condensation")
+    == every cell in section.cells { not (cell.wall < section.dew_point) }
+  claim every i, cell in section.cells {
+    if section.is_lowest_wet(i) and i > 0 {
+      result == "Condensation starts {meters(cell.span.bottom)} above the stove"
+    }
+  }
+
+  claim if section.is_lowest_wet(0) { result == "Condensation starts at the bottom of the flue" }
+
   onset = section.onset() else return "No condensation: the wall stays at or above the dew point"
   bottom = section.cells[onset].span.bottom
   if bottom == 0 { return "Condensation starts at the bottom of the flue" }

@@ -1,27 +1,51 @@
 // Puts a section into words.
 import ./cells { Meters }
 import ./flue { Flue }
-import ./section { Section }
+import ./section { Section, is_wet_from_onset_up }
 
 pub fn summary(section: Section) -> Text {
+  claim result.ends_with(verdict(section))
+
   top_gas = section.top_cell().gas
   stove_gas = F64(section.conditions.stove_gas)
   var text = "Flue: {describe(section.flue)}\n"
   text += "Gas: {celsius(stove_gas)} at the stove, {celsius(top_gas)} at the top\n"
   text += "Coldest wall: {celsius(section.coldest_wall())}\n"
   text += "Dew point: {celsius(section.dew_point)}\n"
-  text += "Condensation onset: {describe_onset(section)}\n"
-  for band in section.bands {
+  text + verdict(section)
+}
+
+// Says where the wall is wet. The claims go by the cells alone, and not by the bands.
+fn verdict(section: Section) -> Text {
+  claim if every cell in section.cells { not (cell.wall < section.dew_point) } {
+    result == "Condensation onset: none\n"
+  }
+
+  claim every i, cell in section.cells {
+    if section.is_lowest_wet(i) {
+      result
+        == "Condensation onset: {meters(cell.span.bottom)} (cell {i + 1} of {section.cells.size})\n"
+          + "Wet band: {meters(cell.span.bottom)} to {meters(section.flue.height)}\n"
+    }
+  }
+
+  proof is_wet_from_onset_up(section)
+  onset = section.onset() else return "Condensation onset: none\n"
+  bottom = section.cells[onset].span.bottom
+  var text = "Condensation onset: {meters(bottom)} (cell {onset + 1} of {section.cells.size})\n"
+  spec onset_line = text
+  for at, band in section.bands {
+    invariant if at == 0 {
+      text == onset_line
+    } else {
+      text == onset_line + "Wet band: {meters(bottom)} to {meters(section.flue.height)}\n"
+    }
+
     span = section.span_of(band)
     text += "Wet band: {meters(span.bottom)} to {meters(span.top)}\n"
   }
 
   text
-}
-
-fn describe_onset(section: Section) -> Text {
-  onset = section.onset() else return "none"
-  "{meters(section.cells[onset].span.bottom)} (cell {onset + 1} of {section.cells.size})"
 }
 
 pub fn describe(flue: Flue) -> Text {

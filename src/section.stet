@@ -66,14 +66,16 @@ pub fn Section.new(flue: Flue, conditions: Conditions, cell_height: Millimeters)
   }
 }
 
+pub spec fn Section.is_lowest_wet(self, at: Int) -> Bool {
+  0 <= at < @cells.size
+    and @cells[at].wall < @dew_point
+    and every i in 0..at { not (@cells[i].wall < @dew_point) }
+}
+
 // Returns the index of the cell in which condensation starts.
 pub fn Section.onset(self) -> Int? {
   claim (result is none) == every cell in @cells { not (cell.wall < @dew_point) }
-  claim if result is some(onset) {
-    0 <= onset < @cells.size
-      and @cells[onset].wall < @dew_point
-      and every i in 0..onset { not (@cells[i].wall < @dew_point) }
-  }
+  claim if result is some(onset) { @is_lowest_wet(onset) }
 
   // No band is marked below the place where we say that condensation starts.
   claim every band in @bands { result is some(onset) and onset <= band.first }
