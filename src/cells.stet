@@ -14,7 +14,9 @@ pub spec fn covers(spans: [Span], height: Int, cell_height: Int) -> Bool {
   spans.size >= 1
     and spans[0].bottom == 0
     and spans[spans.size - 1].top == height
-    and (every span in spans { 1 <= span.top - span.bottom <= cell_height })
+    and (every span in spans {
+      span.bottom >= 0 and 1 <= span.top - span.bottom <= cell_height
+    })
     and every i in 1..spans.size {
       spans[i - 1].top == spans[i].bottom and spans[i - 1].top - spans[i - 1].bottom == cell_height
     }

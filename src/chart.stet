@@ -3,7 +3,7 @@ import markup
 import ./axis { Axis }
 import ./palette { Scale }
 import ./report { celsius }
-import ./section { Cell, Section }
+import ./section { Cell, Section, to_float }
 
 // The layout, in pixels.
 const left = 470.0
@@ -40,7 +40,7 @@ pub fn draw(section: Section, scale: Scale, heights: Axis) -> Html {
 
 // Spans the gas as well as every color of the scale.
 fn temperature_axis(section: Section, scale: Scale) -> Axis {
-  hottest = max(scale.hot, F64(section.conditions.stove_gas))
+  hottest = max(scale.hot, to_float(section.conditions.stove_gas))
   Axis { low: whole(scale.cold.floor()), high: whole(hottest.ceil()), start: left, end: right }
 }
 
@@ -71,7 +71,7 @@ fn steps_of(section: Section) -> List<Cell> {
 }
 
 fn gas_points(section: Section, steps: [Cell], degrees: Axis, heights: Axis) -> Text {
-  var points = "{degrees.pixel(F64(section.conditions.stove_gas))},{heights.start}"
+  var points = "{degrees.pixel(to_float(section.conditions.stove_gas))},{heights.start}"
   for step in steps {
     points += " {degrees.pixel(step.gas)},{heights.pixel(F64(step.span.top))}"
   }

@@ -1,4 +1,5 @@
 // Works out the gas that a wood fire makes: how much there is, and when its water condenses.
+import ./curves
 
 pub type Tenths = Decimal(1)
 pub type Hundredths = Decimal(2)
@@ -9,8 +10,13 @@ pub type Moisture = Tenths where 0 <= it < 100, "has to be at least 0% and below
 // Kilograms of wood an hour, weighed wet.
 pub type BurnRate = Hundredths where it > 0, "has to be above 0 kg/h"
 
-// The dew point is in °C, and the flow in kg/s.
-pub data FlueGas { dew_point: F64, flow: F64 }
+// In °C. A range keeps out NaN, which no wall is below, so that every flue would look dry.
+pub type DewPoint = F64 where -20.0 <= it <= 110.0
+
+// In kg/s. The range holds the gas from every BurnRate.
+pub type Flow = F64 where 1e-6 <= it <= 1e15
+
+pub data FlueGas { dew_point: DewPoint, flow: Flow }
 
 // Molar masses, in kg/mol.
 const carbon_mass = 0.012011
@@ -35,6 +41,8 @@ const water_in_air = 0.01 * air
 const sea_level_mmhg = 760.0
 
 pub fn burn(moisture: Moisture, rate: BurnRate) -> FlueGas {
+  claim never panics except [curves.library_is_wrong]
+
   // The amounts here are for one kilogram of wet wood.
   water_kg = F64(moisture) / 100.0
   dry_kg = 1.0 - water_kg
@@ -44,11 +52,17 @@ pub fn burn(moisture: Moisture, rate: BurnRate) -> FlueGas {
   dry_moles = dry_kg * (air + oxygen - hydrogen / 2.0)
   gas_kg = 1.0 + dry_kg * (air * air_mass + water_in_air * water_mass)
 
+  // The prover can follow this for every BurnRate, and `F64(rate)` only for small ones.
+  kg_an_hour = F64(rate.units) / 100.0
   FlueGas {
     dew_point: dew_point(sea_level_mmhg * vapor_moles / (vapor_moles + dry_moles)),
-    flow: gas_kg * F64(rate) / 3600.0,
+    flow: gas_kg * kg_an_hour / 3600.0,
   }
 }
 
 // Antoine's equation for water, which holds from 1 °C to 100 °C.
-fn dew_point(vapor_mmhg: F64) -> F64 { 1730.63 / (8.07131 - vapor_mmhg.log10()) - 233.426 }
+fn dew_point(vapor_mmhg: F64) -> DewPoint {
+  require 1.0 <= vapor_mmhg <= 900.0
+
+  1730.63 / (8.07131 - curves.log10(vapor_mmhg)) - 233.426
+}

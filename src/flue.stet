@@ -4,6 +4,8 @@
 // through them in a steady state, with surface coefficients in the manner of EN 13384-1.
 import math { pi }
 import ./cells { Millimeters }
+import ./combustion { Flow }
+import ./curves { Share }
 
 // Conductivities are in W/(m K).
 pub table Material | conductivity: F64 {
@@ -31,6 +33,9 @@ pub data Ring { material: Material, thickness_mm: F64 }
 
 // Returns the layers of the wall, from the inside out.
 pub fn Flue.rings(self) -> List<Ring> {
+  claim result.size <= 3
+  claim every ring in result { 0.0 < ring.thickness_mm <= 1e19 }
+
   [
     Ring { material: @liner.material, thickness_mm: @liner.thickness_mm },
     Ring { material: :mineral_wool, thickness_mm: F64(@insulation) },
@@ -38,17 +43,16 @@ pub fn Flue.rings(self) -> List<Ring> {
   ].filter(ring => ring.thickness_mm > 0.0)
 }
 
-pub type Share = F64 where 0.0 <= it <= 1.0
-
 // The gas's excess over the outside temperature falls by a factor of e in each `length_mm`. The
 // inner wall has `wall_share` of that excess.
-pub data Cooling { length_mm: F64, wall_share: Share }
+pub data Cooling { length_mm: F64, wall_share: Share } where 1e-30 <= length_mm <= 1e30
 
 // Flue gas at about 150 °C, in J/(kg K), Pa s and W/(m K).
 const gas_heat_capacity = 1080.0
 const gas_viscosity = 2.3e-5
 const gas_conductivity = 0.034
 const prandtl = gas_heat_capacity * gas_viscosity / gas_conductivity
+const prandtl_factor: F64 = prandtl.pow(0.4)
 
 // Surface coefficients, in W/(m² K). Slow gas still stirs itself, which sets the inner minimum.
 const min_inner_coefficient = 4.0
@@ -57,18 +61,24 @@ const outer_coefficient = 23.0
 // Below this the flow isn't turbulent, and the coefficient stops falling with it.
 const min_reynolds = 2300.0
 
-// Takes the flow of gas in kg/s. Each resistance is that of a meter of flue, in m K/W.
-pub fn Flue.cooling(self, flow: F64) -> Cooling {
+// Each resistance is that of a meter of flue, in m K/W.
+pub fn Flue.cooling(self, flow: Flow) -> Cooling {
+  claim never panics except [curves.library_is_wrong]
+
   bore = F64(@diameter) / 1000.0
   inner = surface_resistance(bore, inner_coefficient(bore, flow))
   var diameter = bore, wall = 0.0
-  for ring in @rings() {
+  for at, ring in @rings() {
+    invariant 0.0009 <= diameter <= 1e16 + F64(at) * 3e16
+    invariant 0.0 <= wall <= F64(at) * 200.0
+
     outer_diameter = diameter + 2.0 * ring.thickness_mm / 1000.0
-    wall += (outer_diameter / diameter).ln() / (2.0 * pi * ring.material.conductivity)
+    wall += curves.ln(outer_diameter / diameter) / (2.0 * pi * ring.material.conductivity)
     diameter = outer_diameter
   }
 
   wall += surface_resistance(diameter, outer_coefficient)
+  prove 0.0 <= inner <= 100.0 and 1e-20 <= wall <= 700.0
   Cooling {
     length_mm: 1000.0 * flow * gas_heat_capacity * (inner + wall),
     wall_share: wall / (inner + wall),
@@ -76,15 +86,20 @@ pub fn Flue.cooling(self, flow: F64) -> Cooling {
 }
 
 // The share of its excess temperature that the gas still has after rising this far.
-pub fn Cooling.kept_over(self, distance_mm: Int) -> Share { (-F64(distance_mm) / @length_mm).exp() }
+pub fn Cooling.kept_over(self, distance_mm: Millimeters) -> Share {
+  curves.exp(-F64(distance_mm) / @length_mm)
+}
 
 fn surface_resistance(diameter: F64, coefficient: F64) -> F64 {
   1.0 / (pi * diameter * coefficient)
 }
 
 // Gnielinski's short formula for gas in a smooth pipe.
-fn inner_coefficient(bore: F64, flow: F64) -> F64 {
+fn inner_coefficient(bore: F64, flow: Flow) -> F64 {
+  require 0.0009 <= bore <= 1e16
+  claim min_inner_coefficient <= result <= 1e25
+
   reynolds = max(4.0 * flow / (pi * bore * gas_viscosity), min_reynolds)
-  nusselt = 0.0214 * (reynolds.pow(0.8) - 100.0) * prandtl.pow(0.4)
+  nusselt = 0.0214 * (curves.pow(reynolds, 0.8) - 100.0) * prandtl_factor
   max(nusselt * gas_conductivity / bore, min_inner_coefficient)
 }

@@ -3,6 +3,7 @@ import cli
 import io
 import ./cells { Meters, Millimeters }
 import ./combustion { BurnRate, Moisture }
+import ./curves
 import ./flue { Flue, Insulation, Liner }
 import ./picture
 import ./report
@@ -44,6 +45,7 @@ fn Options.section(self) -> Section {
   claim result.conditions.outside == @outside and result.conditions.stove_gas == @gas
   claim result.conditions.moisture == @moisture and result.conditions.burn_rate == @burn_rate
   claim result.cell_height == @cell
+  claim never panics except [curves.library_is_wrong]
 
   Section(
     Flue { height: @height.units, diameter: @diameter, liner: @liner, insulation: @insulation },

@@ -73,6 +73,25 @@ test "the command prints what a plain model does" (sample: Sample) with scenario
   })
 }
 
+const most = "9223372036854775807"
+
+test "the ends of every option's range get an answer, in any combination" with scenarios {
+  sizes = each("--height 0.001 --cell 1", "--height 9223372036854775.807 --cell {most}")
+  wall =
+    "--diameter {each("1", most)} --insulation {each("0", most)} --liner {each("steel", "pumice")}"
+  fire = "--moisture {each("0", "99.9")} --burn-rate {each("0.01", "92233720368547758.07")}"
+  (coldest, hottest) = ("-273.1", "922337203685477580.7")
+  (outside, gas) = each((coldest, coldest), (coldest, hottest), (hottest, hottest))
+  with_tool(() => {
+    ran = run_command("{sizes} {wall} {fire} --outside {outside} --gas {gas}")
+    svg = read_file("flue.svg") else panic("no picture was saved")
+    expect ran.exit_code == 0 and ran.stdout.contains("Condensation onset: ")
+    expect ["NaN", "Infinity"].all(word => not ran.stdout.contains(word) and not svg.contains(word))
+    if gas == coldest { expect ran.stdout.contains("onset: 0 m (cell 1 of 1)") }
+    if outside == hottest { expect ran.stdout.ends_with("onset: none\n") }
+  })
+}
+
 test "an impossible value is refused" with scenarios {
   (change, message) = each(
     ("--height 0", "--height: has to be above 0 m"),

@@ -7,7 +7,7 @@ import ./chart
 import ./flue { Flue, Material }
 import ./palette { Scale }
 import ./report { celsius, meters }
-import ./section { Section }
+import ./section { Section, to_float }
 
 // The layout, in pixels. The flue's width isn't drawn to the same scale as its height.
 const flue_top = 140.0
@@ -71,8 +71,8 @@ fn heading(section: Section) -> Html {
   """
     <text x="30" y="46" font-size="24" font-weight="bold">{headline(section)}</text>
     <text x="30" y="72" font-size="14">{report.describe(section.flue)}</text>
-    <text x="30" y="92" font-size="14">Gas leaves the stove at {celsius(F64(conditions.stove_gas))},
-      with {celsius(F64(conditions.outside))} outside, burning {F64(conditions.burn_rate)} kg of wood
+    <text x="30" y="92" font-size="14">Gas leaves the stove at {celsius(to_float(conditions.stove_gas))},
+      with {celsius(to_float(conditions.outside))} outside, burning {F64(conditions.burn_rate)} kg of wood
       an hour at {F64(conditions.moisture)}% moisture</text>
     """
 }

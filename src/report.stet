@@ -1,13 +1,14 @@
 // Puts a section into words.
 import ./cells { Meters }
 import ./flue { Flue }
-import ./section { Section, is_wet_from_onset_up }
+import ./section { Section, is_wet_from_onset_up, to_float }
 
 pub fn summary(section: Section) -> Text {
   claim result.ends_with(verdict(section))
+  claim never panics
 
   top_gas = section.top_cell().gas
-  stove_gas = F64(section.conditions.stove_gas)
+  stove_gas = to_float(section.conditions.stove_gas)
   var text = "Flue: {describe(section.flue)}\n"
   text += "Gas: {celsius(stove_gas)} at the stove, {celsius(top_gas)} at the top\n"
   text += "Coldest wall: {celsius(section.coldest_wall())}\n"

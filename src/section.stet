@@ -1,10 +1,18 @@
 // Cools the gas up the flue, cell by cell, and finds where the wall is below the dew point.
 import ./bands { Band }
 import ./cells { Millimeters, Span }
-import ./combustion { BurnRate, Moisture, Tenths }
-import ./flue { Cooling, Flue, Share }
+import ./combustion { BurnRate, DewPoint, Moisture, Tenths }
+import ./curves { Share }
+import ./flue { Cooling, Flue }
 
 pub type Celsius = Tenths where it >= -273.1, "can't be below absolute zero"
+
+// The prover can follow this for every Celsius, and `F64(celsius)` only for small ones.
+pub fn to_float(celsius: Celsius) -> F64 {
+  claim -274.0 <= result <= 1e18
+
+  F64(celsius.units) / 10.0
+}
 
 // Gas that began colder than the outside air would have to warm up as it rose.
 pub data Conditions {
@@ -12,7 +20,7 @@ pub data Conditions {
   stove_gas: Celsius,
   moisture: Moisture,
   burn_rate: BurnRate,
-} where F64(stove_gas) >= F64(outside)
+} where stove_gas >= outside
 
 // The temperatures are in °C. They're taken at the top of the cell, where it's coldest, so that a
 // cell is wet if any part of it is.
@@ -22,14 +30,14 @@ pub type Section {
   pub readonly flue: Flue,
   pub readonly conditions: Conditions,
   pub readonly cell_height: Millimeters,
-  pub readonly dew_point: F64,
+  pub readonly dew_point: DewPoint,
   pub readonly cells: List<Cell>,
   pub readonly bands: List<Band>,
 }
   claim @cells.size >= 1
   claim cells.covers(@cells.map(cell => cell.span), @flue.height, @cell_height)
   claim cells.are_stacked(@cells.map(cell => cell.span))
-  claim only_cools(@cells, F64(@conditions.stove_gas), F64(@conditions.outside))
+  claim only_cools(@cells, to_float(@conditions.stove_gas), to_float(@conditions.outside))
   claim every band in @bands { bands.is_maximal_run(band, wet_flags(@cells, @dew_point)) }
   claim bands.are_sorted_and_disjoint(@bands)
   claim every i, cell in @cells { (cell.wall < @dew_point) == bands.is_marked(@bands, i) }
@@ -52,6 +60,7 @@ spec fn only_cools(cells_up: [Cell], stove_gas: F64, outside: F64) -> Bool {
 pub fn Section.new(flue: Flue, conditions: Conditions, cell_height: Millimeters) -> Section {
   claim result.flue == flue and result.conditions == conditions
   claim result.cell_height == cell_height
+  claim never panics except [curves.library_is_wrong]
 
   gas = combustion.burn(conditions.moisture, conditions.burn_rate)
   cooled = cool(cells.split(flue.height, cell_height), flue.cooling(gas.flow), conditions)
@@ -127,11 +136,13 @@ pub fn Section.hottest_wall(self) -> F64 {
 }
 
 fn cool(spans: [Span], cooling: Cooling, conditions: Conditions) -> List<Cell> {
+  proved require every span in spans { 0 <= span.bottom < span.top }
   claim result.map(cell => cell.span) == spans
-  claim only_cools(result, F64(conditions.stove_gas), F64(conditions.outside))
+  claim only_cools(result, to_float(conditions.stove_gas), to_float(conditions.outside))
+  claim never panics except [curves.library_is_wrong]
 
-  outside = F64(conditions.outside)
-  stove_gas = F64(conditions.stove_gas)
+  outside = to_float(conditions.outside)
+  stove_gas = to_float(conditions.stove_gas)
   var cooled = List<Cell>(), gas = stove_gas
   for at, span in spans {
     invariant outside <= gas <= stove_gas
