@@ -1,7 +1,7 @@
 // Places heights and temperatures on the page.
 
 // Runs from `low` at the pixel `start` to `high` at the pixel `end`, which may be the smaller.
-pub data Axis { low: Int, high: Int, start: F64, end: F64 } where low < high
+pub data Axis { low: Int, high: Int, start: F64, end: F64 } where 1 <= high - low <= Int.max_value()
 
 const max_intervals = 8
 
@@ -19,6 +19,8 @@ pub fn Axis.ticks(self) -> List<Int> {
 }
 
 fn tick_step(range: Int) -> Int {
+  claim result >= 1
+
   var power = 1
   loop {
     for digit in [1, 2, 5] {

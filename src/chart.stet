@@ -14,6 +14,8 @@ const key_swatches = 100
 const max_steps = 500
 
 pub fn draw(section: Section, scale: Scale, heights: Axis) -> Html {
+  proved require -274.0 <= scale.cold and scale.hot <= 1e18
+
   degrees = temperature_axis(section, scale)
   dew_point = degrees.pixel(section.dew_point)
   steps = steps_of(section)
@@ -40,12 +42,17 @@ pub fn draw(section: Section, scale: Scale, heights: Axis) -> Html {
 
 // Spans the gas as well as every color of the scale.
 fn temperature_axis(section: Section, scale: Scale) -> Axis {
-  hottest = max(scale.hot, to_float(section.conditions.stove_gas))
-  Axis { low: whole(scale.cold.floor()), high: whole(hottest.ceil()), start: left, end: right }
-}
+  proved require -274.0 <= scale.cold and scale.hot <= 1e18
+  claim never panics
 
-fn whole(degrees: F64) -> Int {
-  degrees.to_int() else panic("a Celsius is a tenth of an Int")
+  hottest = max(scale.hot, to_float(section.conditions.stove_gas))
+  prove -274.0 <= scale.cold < hottest <= 1e18
+  low = Int(scale.cold.floor())
+  high = Int(hottest.ceil())
+  prove low >= -1000
+  prove high <= 2_000_000_000_000_000_000
+  prove low < high
+  Axis { low, high, start: left, end: right }
 }
 
 fn temperature_labels(degrees: Axis, heights: Axis) -> List<Html> {

@@ -55,6 +55,8 @@ fn Options.section(self) -> Section {
 }
 
 fn main() -> u8 {
+  claim never panics except [curves.library_is_wrong]
+
   options = cli.read<Options>("flue") catch e { return cli.report(e) }
   answer(options)
 }

@@ -19,6 +19,8 @@ const min_ring_width = 3.0
 const deposit_width = 9.0
 
 pub fn draw(section: Section) -> Text {
+  claim never panics
+
   heights = Axis { low: 0, high: section.flue.height, start: flue_bottom, end: flue_top }
   scale = scale_for(section)
   picture: Html = """
