@@ -122,6 +122,17 @@ test "the picture goes to flue.svg, or where --out says" with scenarios {
   })
 }
 
+test "a new picture replaces the old one, unless the options are refused" with scenarios {
+  with_tool(() => {
+    expect run_command("{clay} --insulation 50").stdout.ends_with("onset: none\n")
+    dry = read_file("flue.svg")
+    expect dry is some(svg) and svg.contains("No condensation")
+    expect run_command("{clay} --cell 0").exit_code == 2 and read_file("flue.svg") == dry
+    expect run_command(clay).exit_code == 0
+    expect read_file("flue.svg") is some(svg) and not svg.contains("No condensation")
+  })
+}
+
 test "a picture that can't be saved is an error" with scenarios {
   with_tool(() => {
     expect run_command("{clay} --out missing/a.svg") == CommandResult {
