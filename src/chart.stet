@@ -14,7 +14,7 @@ const key_swatches = 100
 const max_steps = 500
 
 pub fn draw(section: Section, scale: Scale, heights: Axis) -> Html {
-  proved require -274.0 <= scale.cold and scale.hot <= 1e18
+  require -274.0 <= scale.cold and scale.hot <= 1e18
 
   degrees = temperature_axis(section, scale)
   dew_point = degrees.pixel(section.dew_point)
@@ -42,7 +42,7 @@ pub fn draw(section: Section, scale: Scale, heights: Axis) -> Html {
 
 // Spans the gas as well as every color of the scale.
 fn temperature_axis(section: Section, scale: Scale) -> Axis {
-  proved require -274.0 <= scale.cold and scale.hot <= 1e18
+  require -274.0 <= scale.cold and scale.hot <= 1e18
   claim never panics
 
   hottest = max(scale.hot, to_float(section.conditions.stove_gas))
