@@ -23,6 +23,8 @@ fn tick_step(range: Int) -> Int {
 
   var power = 1
   loop {
+    decreases Int.max_value() - power
+
     for digit in [1, 2, 5] {
       if range / (digit * power) <= max_intervals { return digit * power }
     }

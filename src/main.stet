@@ -45,6 +45,7 @@ fn Options.section(self) -> Section {
   claim result.conditions.outside == @outside and result.conditions.stove_gas == @gas
   claim result.conditions.moisture == @moisture and result.conditions.burn_rate == @burn_rate
   claim result.cell_height == @cell
+  claim terminates
   claim never panics except [curves.library_is_wrong]
 
   Section(
@@ -67,6 +68,9 @@ fn answer(options: Options) -> u8 {
   claim before io.save(_, svg) { svg == picture.draw(options.section()).bytes }
   claim before io.write_stdout(_) { io.save returned _ }
   claim if result == 0 { io.printed() == report.summary(options.section()).bytes }
+
+  // Accepted options get an answer, unless it can't be saved or printed.
+  claim result == 0 or io.save failed _ or io.write_stdout failed _
 
   section = options.section()
   out: Path = options.out?.path() else "flue.svg"

@@ -20,6 +20,7 @@ const deposit_width = 9.0
 
 pub fn draw(section: Section) -> Text {
   claim never panics
+  claim terminates
 
   heights = Axis { low: 0, high: section.flue.height, start: flue_bottom, end: flue_top }
   scale = scale_for(section)

@@ -6,6 +6,7 @@ import ./section { Section, is_wet_from_onset_up, to_float }
 pub fn summary(section: Section) -> Text {
   claim result.ends_with(verdict(section))
   claim never panics
+  claim terminates
 
   top_gas = section.top_cell().gas
   stove_gas = to_float(section.conditions.stove_gas)
