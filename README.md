@@ -32,8 +32,8 @@ With `--insulation 50` instead, it ends with `Condensation onset: none`.
 | `--cell` | The height of a cell in millimeters, 100 by default |
 | `-o`, `--out` | Where to save the picture, flue.svg by default |
 
-It exits with 0 whether the flue is wet or dry, with 2 for a bad option, and with 1 if it can't save
-or print.
+It exits with 0 whether the flue is wet or dry, with 2 for a bad option, with 1 if it can't save
+or print, and with 102 if the cells don't fit in memory.
 
 The answer is an estimate for a steady fire, in a flue that stands wholly in the outside air. It
 hasn't been compared with measured flues, and "none" doesn't mean that a flue needs no sweeping.
@@ -41,20 +41,40 @@ hasn't been compared with measured flues, and "none" doesn't mean that a flue ne
 ## What's proved
 These hold for every section that the program works out:
 - Condensation starts at the lowest cell whose wall is below the dew point, and there's no onset
-  exactly when no cell is.
+  exactly when no cell is. The dew point and every temperature are finite numbers.
 - Going up from the stove, the gas never gets warmer, and is never colder than the outside air.
-  Each wall is between its gas and the outside air.
+  Each wall is between its gas and the outside air, and no warmer than any wall below it.
 - The cells cover the height in whole millimeters, with no gap or overlap, and only the top one may
   be shorter than the cell height.
 - The bands are maximal runs of cells below the dew point, sorted and disjoint, and every such cell
-  is in one.
+  is in one. A band's heights take in all of its cells and no part of any other. A wet flue has one
+  band, from the onset to the top.
+- The wall that's taken as the coldest is the coldest, and the color scale spans every wall and
+  turns at the dew point. Printing that wall, and drawing in those colors, are only tested.
 
-The proofs of the temperatures rely on checks at run time: that the share of heat that the gas keeps
-and the share that the wall has are each from 0 to 1, and that the temperatures going into each step
-are in order and within ±10¹⁸ °C, which is more than an option can hold.
+These hold for every set of options that's accepted:
+- The section is of the flue, the fire and the cell height that were given, and the saved picture
+  and the printed words are both of that section. Nothing is printed until the picture is saved.
+- The printed words end with "none" if no cell is wet. Otherwise they end with the lowest wet cell's
+  number and height, and a band from there to the top. The picture's headline is worded from that
+  same cell. Writing a height out in meters, and putting the headline on the page, are only tested.
+- The command finishes with an answer, and doesn't crash, unless it can't save or print, it runs
+  out of memory, or the check below fails.
+
+## What's checked at run time
+The prover can't see inside the math library's `exp`, `ln`, `log10` and `pow`. So src/curves.stet
+checks on every call that the answer is in a plain range, such as 0 to 1 for the share of heat that
+the gas keeps, and stops the program if it isn't. The temperatures' bounds rest on that check. It's
+proved that the arguments stay in fixed ranges, and tested in steps of 1% across those ranges that
+the check passes.
 
 ## What's only tested
-- The physics. The dew point and the heat loss are compared with steam tables and calculations by
-  hand, and the cells' temperatures with one exponential curve.
+- The physics: the proofs bound the temperatures, but don't say that they're right. The dew point
+  and each liner's heat loss are compared with steam tables and calculations by hand. All that the
+  command prints is compared with a plain model (src/model.tests), for generated houses. The model
+  has its own copy of the same formulas and constants, so it catches a slip, but not a bad choice.
 - That larger cells never hide a wet wall that 1 mm cells find.
-- Reading the options, and that the printed words and the picture agree with the cells and bands.
+- Reading the options, refusing bad ones, and turning a temperature that was given into a float.
+- That the picture agrees with the cells. Tests read it back, and compare the shading, the bands'
+  marks and labels, the labels of both axes, the curves, the dew point's line and the color key.
+- Where the picture is saved, and the exit codes for a failed save, a failed print and no memory.
