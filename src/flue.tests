@@ -19,9 +19,9 @@ test "fast gas in a clay liner matches a calculation by hand" {
   expect (cooling.wall_share - 0.2141 / 0.4135).abs() < 1e-3
 }
 
-// By hand, Re is 1,107, which counts as 2,300. So Nu is 7.345, and the coefficient 4.995 W/(m² K).
+// By hand, Re is 1,107, which counts as 2,300. So Nu is 7.344, and the coefficient 4.994 W/(m² K).
 test "slow gas in a narrow bore matches a calculation by hand" {
-  expect (inner_coefficient(0.05, 0.001) - 4.995).abs() < 1e-3
+  expect (inner_coefficient(0.05, 0.001) - 4.994).abs() < 1e-3
 }
 
 test "more insulation keeps both the gas and the wall warmer" {
