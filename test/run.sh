@@ -15,6 +15,11 @@ flue > printed
 expect_text printed 'Condensation onset: 1.6 m (cell 17 of 80)'
 expect_text flue.svg 'Condensation starts 1.6 m above the stove'
 
+# The picture can go down a pipe, as with `--out >(convert)`.
+flue --out /dev/fd/3 3>&1 > printed | cat > piped.svg
+cmp piped.svg flue.svg
+expect_text printed 'Condensation onset: 1.6 m (cell 17 of 80)'
+
 # A million cells still make a small picture.
 flue --height 1000 --cell 1 > printed
 expect_text printed 'Wet band: 1.606 m to 1000 m'
