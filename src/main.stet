@@ -65,16 +65,19 @@ fn main() -> u8 {
 // Saves the picture, prints the summary and returns the exit code.
 fn answer(options: Options) -> u8 {
   // The picture and the words are of the same section, and the words only follow a saved picture.
-  claim before io.save(_, svg) { svg == picture.draw(options.section()).bytes }
-  claim before io.write_stdout(_) { io.save returned _ }
-  claim if result == 0 { io.printed() == report.summary(options.section()).bytes }
+  claim before save_picture(_, svg) { svg == picture.draw(options.section()) }
+  claim before io.write_stdout(_) { save_picture returned _ }
+  claim before io.write_stdout(words) { words == report.summary(options.section()).bytes }
+  claim if result == 0 { io.write_stdout returned _ }
+  claim io.write_stdout.calls.size <= 1
+  claim never uses Stdout except [save_picture, io.write_stdout]
 
   // Accepted options get an answer, unless it can't be saved or printed.
-  claim result == 0 or io.save failed _ or io.write_stdout failed _
+  claim result == 0 or save_picture failed _ or io.write_stdout failed _
 
   section = options.section()
   out: Path = options.out?.path() else "flue.svg"
-  io.save(out, picture.draw(section)) catch e {
+  save_picture(out, picture.draw(section)) catch e {
     return io.report(1, "flue: couldn't save the picture: {e}")
   }
 
@@ -84,3 +87,5 @@ fn answer(options: Options) -> u8 {
 
   0
 }
+
+fn save_picture(out: Path, svg: Str) { io.save_or_print(out, add => add(svg)) }
