@@ -20,6 +20,11 @@ flue --out /dev/fd/3 3>&1 > printed | cat > piped.svg
 cmp piped.svg flue.svg
 expect_text printed 'Condensation onset: 1.6 m (cell 17 of 80)'
 
+# A picture on standard output has it to itself.
+flue --out /dev/stdout 2> errors | cat > piped.svg
+cmp piped.svg flue.svg
+cmp errors printed
+
 # A million cells still make a small picture.
 flue --height 1000 --cell 1 > printed
 expect_text printed 'Wet band: 1.606 m to 1000 m'
