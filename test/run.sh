@@ -20,10 +20,21 @@ flue --out /dev/fd/3 3>&1 > printed | cat > piped.svg
 cmp piped.svg flue.svg
 expect_text printed 'Condensation onset: 1.6 m (cell 17 of 80)'
 
-# A picture on standard output has it to itself.
-flue --out /dev/stdout 2> errors | cat > piped.svg
-cmp piped.svg flue.svg
-cmp errors printed
+# A picture on standard output has it to itself, whatever name leads there, and the words aren't lost.
+expect_apart() {
+  cmp shown.svg flue.svg && cmp errors printed || { echo "with --out $1"; exit 1; }
+}
+
+ln -s /dev/stdout link.svg
+for out in /dev/stdout /dev/fd/1 link.svg; do
+  flue --out "$out" 2> errors | cat > shown.svg
+  expect_apart "$out, to a pipe"
+done
+
+for out in /dev/stdout /dev/fd/1 link.svg shown.svg; do
+  flue --out "$out" 2> errors > shown.svg
+  expect_apart "$out, to a file"
+done
 
 # A million cells still make a small picture.
 flue --height 1000 --cell 1 > printed
