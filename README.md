@@ -32,6 +32,10 @@ With `--insulation 50` instead, it ends with `Condensation onset: none`.
 | `--cell` | The height of a cell in millimeters, 100 by default |
 | `-o`, `--out` | Where to save the picture, flue.svg by default |
 
+`--out` can also name a pipe. If it names standard output, as `--out /dev/stdout` does, the words go
+to standard error, so that they stay out of the picture. Closing that pipe early ends the command
+with 141, as it does other tools.
+
 It exits with 0 whether the flue is wet or dry, with 2 for a bad option, with 1 if it can't save
 or print, and with 102 if the cells don't fit in memory.
 

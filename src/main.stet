@@ -1,6 +1,7 @@
 // Reads the command line, saves the picture and prints where condensation starts.
 import cli
 import io
+import unix { Stderr }
 import ./cells { Meters, Millimeters }
 import ./combustion { BurnRate, Moisture }
 import ./curves
@@ -66,26 +67,52 @@ fn main() -> u8 {
 fn answer(options: Options) -> u8 {
   // The picture and the words are of the same section, and the words only follow a saved picture.
   claim before save_picture(_, svg) { svg == picture.draw(options.section()) }
-  claim before io.write_stdout(_) { save_picture returned _ }
-  claim before io.write_stdout(words) { words == report.summary(options.section()).bytes }
-  claim if result == 0 { io.write_stdout returned _ }
-  claim io.write_stdout.calls.size <= 1
-  claim never uses Stdout except [save_picture, io.write_stdout]
+  claim before print_words(_, words) {
+    save_picture returned _ and words == report.summary(options.section())
+  }
+
+  claim if result == 0 { print_words returned _ }
+  claim print_words.calls.size <= 1
+  claim never uses Stdout except [save_picture, print_words]
 
   // Accepted options get an answer, unless it can't be saved or printed.
-  claim result == 0 or save_picture failed _ or io.write_stdout failed _
+  claim result == 0 or save_picture failed _ or print_words failed _
 
   section = options.section()
   out: Path = options.out?.path() else "flue.svg"
-  save_picture(out, picture.draw(section)) catch e {
+  free_stream = save_picture(out, picture.draw(section)) catch e {
     return io.report(1, "flue: couldn't save the picture: {e}")
   }
 
-  io.write_stdout(report.summary(section)) catch e {
+  print_words(free_stream, report.summary(section)) catch e {
     return io.report(1, "flue: couldn't print the result: {e}")
   }
 
   0
 }
 
-fn save_picture(out: Path, svg: Str) { io.save_or_print(out, add => add(svg)) }
+type Stream = stdout | stderr
+
+// Returns the stream for the words, which mustn't end up in the picture.
+fn save_picture(out: Path, svg: Str) -> Stream {
+  // This has to come first, since saving gives the name to a new file.
+  takes_stdout = io.is_same_file(out, "/dev/stdout")
+  io.save_or_print(out, add => add(svg))
+  if takes_stdout { :stderr } else { :stdout }
+}
+
+fn print_words(stream: Stream, words: Str) {
+  claim if succeeds {
+    match stream {
+      :stdout => io.printed() == words.bytes
+      :stderr => Stderr.write(words.bytes) returned :done
+    }
+  }
+
+  match stream {
+    :stdout => io.write_stdout(words)
+    :stderr => if Stderr.write(words) is :failed(reason) {
+      fail io.Error { path: "standard error", reason }
+    }
+  }
+}

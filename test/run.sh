@@ -55,6 +55,10 @@ if [ -c /dev/full ]; then
   flue > /dev/full 2> errors || code=$?
   test "$code" -eq 1
   expect_text errors "flue: couldn't print the result"
+
+  code=0
+  flue --out /dev/stdout > shown.svg 2> /dev/full || code=$?
+  test "$code" -eq 1
 fi
 
 "$PROGRAM" --help > printed
