@@ -137,3 +137,16 @@ test "the legend gives each line its own color" {
     expect sample.get("stroke") == color
   }
 }
+
+// Returns the row of pixels at which the wall's line first goes below the dew point's.
+fn crossing(svg: Str) -> F64? {
+  dew_point = drawn.named(svg, "line", "dew-point").number("x1")
+  corners = drawn.named(svg, "polyline", "wall").points()
+  corners.first_where(((x, _)) => x < dew_point).map(((_, y)) => y)
+}
+
+test "the wall crosses the dew point at the onset, even with 1 mm cells" {
+  svg = picture.draw(Section(clay_flue, winter, 1))
+  expect svg.contains("Condensation starts 1.606 m above the stove")
+  expect crossing(svg) is some(y) and is_at(y, 1606, 8000)
+}
