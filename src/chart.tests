@@ -150,3 +150,20 @@ test "the wall crosses the dew point at the onset, even with 1 mm cells" {
   expect svg.contains("Condensation starts 1.606 m above the stove")
   expect crossing(svg) is some(y) and is_at(y, 1606, 8000)
 }
+
+type FineCell = Int where 1 <= it <= 30
+
+test "the wall's line has every cell on its own side of the dew point" (
+  sample: Sample,
+  cell_height: FineCell,
+) {
+  coarse = sample.house().section()
+  section = Section(coarse.flue, coarse.conditions, cell_height)
+  steps = steps_of(section)
+  var at = 0
+  for cell in section.cells {
+    if cell.span.bottom == steps[at].span.top { at += 1 }
+    expect steps[at].span.bottom <= cell.span.bottom and cell.span.top <= steps[at].span.top
+    expect (steps[at].wall < section.dew_point) == (cell.wall < section.dew_point)
+  }
+}
