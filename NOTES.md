@@ -35,5 +35,5 @@
 - The dew point always has the same pale color, with blue below it and orange to red above. The ends
   of the scale depend on the flue, so each picture has its own key.
 - With more than 500 cells, the chart joins them into steps up to two pixels tall. Each shows its
-  coldest wall, so the line can cross the dew point up to one step below the onset.
+  coldest wall, and the line still crosses the dew point at the onset.
 - The picture is saved before anything is printed, so a failed save prints no answer.

@@ -65,13 +65,17 @@ fn temperature_labels(degrees: Axis, heights: Axis) -> List<Html> {
   })
 }
 
-// Returns the cells, joined into taller ones if there are too many to see.
+// Returns the cells, joined into taller ones if there are too many to see. A dry cell is never
+// joined to a wet one.
 fn steps_of(section: Section) -> List<Cell> {
+  cells_per_step = section.cells.size.ceil_div(max_steps)
   var steps = List<Cell>()
-  for run in section.cells.chunks(section.cells.size.ceil_div(max_steps)) {
-    var step = run[run.size - 1]
-    step.span.bottom = run[0].span.bottom
-    steps.push(step)
+  for stretch in section.cells.chunks_by(cell => cell.wall < section.dew_point) {
+    for run in stretch.chunks(cells_per_step) {
+      var step = run[run.size - 1]
+      step.span.bottom = run[0].span.bottom
+      steps.push(step)
+    }
   }
 
   steps

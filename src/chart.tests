@@ -13,12 +13,13 @@ test "the gas is a line from the stove, and the wall is a staircase" {
   expect wall_points(steps_of(section), degrees, heights) == "28.72,800 28.72,400 14.35,400 14.35,0"
 }
 
+// By hand, there are 535 dry cells and 2,132 wet ones, which six at a time make 90 steps and 356.
 test "many cells are joined into steps that still cover the flue" {
   section = Section(clay_flue, winter, 3)
   steps = steps_of(section)
-  expect steps.size == 445
-  expect steps[0].span.bottom == 0 and steps[444].span.top == 8000
-  expect steps[444].wall == section.top_cell().wall
+  expect steps.size == 446
+  expect steps[0].span.bottom == 0 and steps[445].span.top == 8000
+  expect steps[445].wall == section.top_cell().wall
   for i in 1..steps.size { expect steps[i].span.bottom == steps[i - 1].span.top }
 }
 
