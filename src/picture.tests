@@ -142,3 +142,56 @@ test "any flue and fire can be drawn" (flue: Flue, conditions: section.Condition
   svg = draw(Section(flue, conditions, flue.height.ceil_div(7)))
   expect not svg.contains("NaN") and not svg.contains("Infinity")
 }
+
+// The room that a line of text takes, in pixels. The font's letters average under 0.55 of its size.
+data Label { text: Text, left: F64, right: F64, top: F64, bottom: F64 }
+
+fn label(element: drawn.Element, baseline: F64) -> Label {
+  size = if element.attributes.contains(" font-size=") { element.number("font-size") } else { 13.0 }
+  width = 0.55 * size * F64(element.text.char_count())
+  x = element.number("x")
+  left = if element.has("text-anchor", "end") {
+    x - width
+  } else if element.has("text-anchor", "middle") {
+    x - width / 2.0
+  } else {
+    x
+  }
+
+  Label { text: element.text, left, right: left + width, top: baseline - size, bottom: baseline }
+}
+
+// Leaves out the legend, which is the same in every picture.
+fn labels(svg: Str) -> List<Label> {
+  var found = elements(svg, "text")
+    .filter(text => text.attributes.contains(" x=") and text.attributes.contains(" y="))
+    .map(text => label(text, text.number("y")))
+  marks = group(svg, "bands")
+  for at, line in elements(marks, "tspan") {
+    found.push(label(line, elements(marks, "text")[0].number("y") + 15.0 * F64(at)))
+  }
+
+  found
+}
+
+fn overlapping_labels(svg: Str) -> List<(Text, Text)> {
+  all = labels(svg)
+  var pairs = List<(Text, Text)>()
+  for at, a in all {
+    for b in all[..at] {
+      if a.left < b.right and b.left < a.right and a.top < b.bottom and b.top < a.bottom {
+        pairs.push((a.text, b.text))
+      }
+    }
+  }
+
+  pairs
+}
+
+test "a thin band at the top doesn't write over the dew point's label" {
+  flue = Flue { height: 10_765, diameter: 283, liner: :pumice, insulation: 0 }
+  conditions = section.Conditions { outside: 20.1, stove_gas: 452, moisture: 9.4, burn_rate: 2 }
+  svg = draw(Section(flue, conditions, 100))
+  expect svg.contains(">10.6 m to 10.765 m<")
+  expect overlapping_labels(svg) == []
+}
