@@ -195,3 +195,20 @@ test "a thin band at the top doesn't write over the dew point's label" {
   expect svg.contains(">10.6 m to 10.765 m<")
   expect overlapping_labels(svg) == []
 }
+
+// A band's label is highest and longest when the band is one millimeter at the top, so each wet
+// flue is also cut off there.
+test "every label is on the page, and clear of the others" (sample: Sample) {
+  whole = sample.house().section()
+  var pictures: List<Text> = [draw(whole)]
+  if wet_span(Section(whole.flue, whole.conditions, 1)) is some(wet) {
+    pictures.push(draw(Section(Flue { ..whole.flue, height: wet.bottom + 1 }, whole.conditions, 1)))
+  }
+
+  for svg in pictures {
+    expect overlapping_labels(svg) == []
+    for box in labels(svg) {
+      expect box.left >= 0.0 and box.right <= 900.0 and box.top >= 0.0 and box.bottom <= 780.0
+    }
+  }
+}
