@@ -8,6 +8,7 @@ import ./section { Cell, Section, to_float }
 // The layout, in pixels.
 const left = 470.0
 const right = 870.0
+const dew_label_width = 124.0
 const key_swatches = 100
 
 // This is about one for each row of pixels.
@@ -19,11 +20,14 @@ pub fn draw(section: Section, scale: Scale, heights: Axis) -> Html {
   degrees = temperature_axis(section, scale)
   dew_point = degrees.pixel(section.dew_point)
   steps = steps_of(section)
+
+  // A band's label may be just left of the chart, so the dew point's stays over the chart.
+  anchor: Literal = if dew_point - dew_label_width / 2.0 < left { "start" } else { "middle" }
   """
     {temperature_labels(degrees, heights)}
     <line id="dew-point" x1="{dew_point}" x2="{dew_point}" y1="{heights.end - 6.0}" y2="{heights.start}"
       stroke="#1f4788" stroke-width="1.5" stroke-dasharray="6 4"/>
-    <text x="{dew_point}" y="{heights.end - 12.0}" text-anchor="middle"
+    <text x="{dew_point}" y="{heights.end - 12.0}" text-anchor="{anchor}"
       fill="#1f4788">Dew point {celsius(section.dew_point)}</text>
     <g fill="none" stroke-width="2" stroke-linejoin="round">
       <polyline id="gas" stroke="#b3261e" points="{gas_points(section, steps, degrees, heights)}"/>
