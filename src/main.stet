@@ -57,6 +57,13 @@ fn Options.section(self) -> Section {
 }
 
 fn main() -> u8 {
+  // The options that were read are the ones that are answered, once, and that sets the exit code.
+  claim before answer(given) {
+    any cli.read<Options> returned accepted { accepted == given }
+  }
+
+  claim after cli.read<Options> returned _ { answer returned result }
+  claim answer.calls.size <= 1
   claim never panics except [curves.library_is_wrong]
 
   options = cli.read<Options>("flue") catch e { return cli.report(e) }
