@@ -2,7 +2,12 @@
 
 ## Open questions about the spec
 - **How hard is the stove burning?** The spec's inputs don't give the flow of gas, which decides how
-  fast it cools. We assume 2 kg of wood an hour, and `--burn-rate` changes that.
+  fast it cools. We assume 2 kg of wood an hour, and `--burn-rate` changes that. It can decide the
+  answer: the README's flue in steel with 25 mm of wool is dry at 2 kg, and wet from 5.4 m at 1 kg.
+  The picture gives the rate, but the printed words don't. Should the option be required?
+- **Should a likely slip in units be refused?** The spec gives no limits, so we accept any size. The
+  README's wet flue prints "none" with `--diameter 6`, meant as inches, and `--moisture 0.2`, meant
+  as 20%, moves its onset from 1.6 m to 2.9 m. A least bore and a least moisture would catch those.
 - **Can there be more than one band?** The spec speaks of bands, but gives one liner, one insulation
   and one outside temperature. The wall then only gets colder going up, so there is at most one
   band, and it reaches the top. All of the flue is taken to stand in the outside air.
@@ -10,6 +15,11 @@
   water over dry weight instead: their 25% is our 20%.
 - **Which dew point?** We take that of the gas's water, since the spec ties it to the fuel's
   moisture. Tar can also settle on a wall that's warmer than that, and isn't marked.
+- **How much air does the stove get?** We assume 2.5 times what the fire uses, with no option to
+  change it. A stove that's turned down to 1.5 times has a dew point 8 °C higher, so it can be wet
+  where we print "none".
+- **Should the color key have numbers of its own?** It shares the chart's, so with hot gas and a
+  cold wall, as in bare steel at 500 °C, no number falls under it.
 
 ## Rules that must always hold
 1. Condensation starts at the lowest cell whose wall is below the dew point, and I'm told "none"
@@ -26,11 +36,11 @@
 - A cell's temperatures are those at its top, where it's coldest, and the onset is the height of its
   bottom. So the onset is up to one cell below the exact crossing, and never above it.
 - A wall exactly at the dew point is dry. The comparison comes before any rounding for print.
-- The dew point is the same all the way up, for sea level and 2.5 times the air that the fire uses.
+- The dew point is the same all the way up, and is for sea level.
 - These are refused: gas colder than the outside air, a temperature below absolute zero, moisture of
   100% or more, a size or burn rate of 0 or less, and negative insulation or moisture.
-- Sizes have no upper limit. A cell takes about 50 bytes, and a run whose cells don't fit in memory
-  ends by saying so.
+- Sizes have no upper limit. A cell takes about 50 bytes, and a run that's refused that memory ends
+  by saying so. A system that promises more memory than it has may kill the run instead.
 - An unlined flue's insulation goes around the outside of its brick.
 - The dew point always has the same pale color, with blue below it and orange to red above. The ends
   of the scale depend on the flue, so each picture has its own key.

@@ -37,7 +37,7 @@ to standard error, so that they stay out of the picture. Closing that pipe early
 with 141, as it does other tools.
 
 It exits with 0 whether the flue is wet or dry, with 2 for a bad option, with 1 if it can't save
-or print, and with 102 if the cells don't fit in memory.
+or print, and with 102 if the system refuses it memory for the cells.
 
 The answer is an estimate for a steady fire, in a flue that stands wholly in the outside air. It
 hasn't been compared with measured flues, and "none" doesn't mean that a flue needs no sweeping.
@@ -57,8 +57,9 @@ These hold for every section that the program works out:
   turns at the dew point. Printing that wall, and drawing in those colors, are only tested.
 
 These hold for every set of options that's accepted:
-- The section is of the flue, the fire and the cell height that were given, and the saved picture
-  and the printed words are both of that section. Nothing is printed until the picture is saved.
+- The section is made from the flue, the fire and the cell height that were given, and the picture
+  and the words are both of that section. The words aren't printed until the picture is saved. That
+  each option then has the right effect on the temperatures is only tested.
 - The printed words end with "none" if no cell is wet. Otherwise they end with the lowest wet cell's
   number and height, and a band from there to the top. The picture's headline is worded from that
   same cell. Writing a height out in meters, and putting the headline on the page, are only tested.
@@ -73,12 +74,15 @@ proved that the arguments stay in fixed ranges, and tested in steps of 1% across
 the check passes.
 
 ## What's only tested
-- The physics: the proofs bound the temperatures, but don't say that they're right. The dew point
-  and each liner's heat loss are compared with steam tables and calculations by hand. All that the
-  command prints is compared with a plain model (src/model.tests), for generated houses. The model
-  has its own copy of the same formulas and constants, so it catches a slip, but not a bad choice.
+- The physics: the proofs bound the temperatures, but don't say that they're right, or that the gas
+  cools exponentially. Gas that never cooled would meet them. The dew point and each liner's heat
+  loss are compared with steam tables and calculations by hand. All that the command prints is
+  compared with a plain model (src/model.tests), for generated houses. The model has its own copy of
+  the same formulas and constants, so it catches a slip, but not a bad choice.
 - That larger cells never hide a wet wall that 1 mm cells find.
 - Reading the options, refusing bad ones, and turning a temperature that was given into a float.
 - That the picture agrees with the cells. Tests read it back, and compare the shading, the bands'
   marks and labels, the labels of both axes, the curves, the dew point's line and the color key.
-- Where the picture is saved, and the exit codes for a failed save, a failed print and no memory.
+- That the wall's line crosses the dew point at the onset, and that no two labels meet.
+- Writing the picture to its file or pipe, keeping the words out of it, and the exit codes for a
+  failed save, a failed print and no memory.
