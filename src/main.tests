@@ -1,5 +1,5 @@
 // These tests run the real main on a simulated machine.
-import server/scenarios { CommandResult, read_file, run_command }
+import server/scenarios { CommandResult, read_file, run_command, write_file }
 import ./model
 import ./samples { House, Sample }
 
@@ -109,6 +109,27 @@ test "an impossible value is refused" with scenarios {
   with_tool(() => {
     expect run_command("{clay} {change}")
       == CommandResult { exit_code: 2, stderr: "flue: {message} (see --help)\n" }
+  })
+}
+
+test "a slip in units is refused, and the old picture is left alone" with scenarios {
+  bore = "has to be at least 50 mm"
+  moisture = "has to be at least 1% and below 100%"
+  height = "has to be above 0 m and at most 100 m"
+  (option, value, message) = each(
+    ("--diameter", "6", bore),
+    ("--diameter", "49", bore),
+    ("--moisture", "0.2", moisture),
+    ("--moisture", "0.9", moisture),
+    ("--height", "8000", height),
+    ("--height", "100.001", height),
+  )
+
+  with_tool(() => {
+    write_file("flue.svg", "the old picture")
+    expect run_command("{clay} {option} {value}")
+      == CommandResult { exit_code: 2, stderr: "flue: {option}: {message} (see --help)\n" }
+    expect read_file("flue.svg") == "the old picture"
   })
 }
 
