@@ -10,6 +10,11 @@ import ./picture
 import ./report
 import ./section { Celsius, Conditions, Section }
 
+// Every answer comes from a section, and none is made of sizes that are likely a slip in units.
+claim before Section.new(flue, conditions, _) {
+  flue.diameter >= 50 and 0 < flue.height <= 100_000 and 1 <= conditions.moisture < 100
+}
+
 type Height = Meters where it > 0, "has to be above 0 m"
 
 // Shows where creosote will form in a flue.
