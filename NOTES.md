@@ -5,9 +5,6 @@
   fast it cools. We assume 2 kg of wood an hour, and `--burn-rate` changes that. It can decide the
   answer: the README's flue in steel with 25 mm of wool is dry at 2 kg, and wet from 5.4 m at 1 kg.
   The picture gives the rate, but the printed words don't. Should the option be required?
-- **Should a likely slip in units be refused?** The spec gives no limits, so we accept any size. The
-  README's wet flue prints "none" with `--diameter 6`, meant as inches, and `--moisture 0.2`, meant
-  as 20%, moves its onset from 1.6 m to 2.9 m. A least bore and a least moisture would catch those.
 - **Can there be more than one band?** The spec speaks of bands, but gives one liner, one insulation
   and one outside temperature. The wall then only gets colder going up, so there is at most one
   band, and it reaches the top. All of the flue is taken to stand in the outside air.
@@ -31,16 +28,17 @@
    bands are in order and never overlap.
 5. My customer is never shown a dry wall where it's wet: the picture and the printed answer agree
    with the cells.
+6. I get no answer for a bore under 50 mm, a moisture under 1% or of 100% and over, or a height over
+   100 m or of 0 and under.
 
 ## Other rules that a user would notice
 - A cell's temperatures are those at its top, where it's coldest, and the onset is the height of its
   bottom. So the onset is up to one cell below the exact crossing, and never above it.
 - A wall exactly at the dew point is dry. The comparison comes before any rounding for print.
 - The dew point is the same all the way up, and is for sea level.
-- These are refused: gas colder than the outside air, a temperature below absolute zero, moisture of
-  100% or more, a size or burn rate of 0 or less, and negative insulation or moisture.
-- Sizes have no upper limit. A cell takes about 50 bytes, and a run that's refused that memory ends
-  by saying so. A system that promises more memory than it has may kill the run instead.
+- These are refused too: gas colder than the outside air, a temperature below absolute zero, a cell
+  or burn rate of 0 or less, and negative insulation.
+- The bore, the insulation, the cell, the temperatures and the burn rate have no upper limit.
 - An unlined flue's insulation goes around the outside of its brick.
 - The dew point always has the same pale color, with blue below it and orange to red above. The ends
   of the scale depend on the flue, so each picture has its own key.

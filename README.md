@@ -22,28 +22,33 @@ With `--insulation 50` instead, it ends with `Condensation onset: none`.
 
 | Option | Meaning |
 |-|-|
-| `--height` | Meters from the stove to the top, to the millimeter |
-| `--diameter` | Millimeters across the inside of the liner |
+| `--height` | Meters from the stove to the top, to the millimeter: above 0 and at most 100 |
+| `--diameter` | Millimeters across the inside of the liner: at least 50 |
 | `--liner` | `steel` (freestanding); `flexible`, `clay` or `pumice` (in 100 mm of brick); or `unlined` (100 mm of brick alone) |
 | `--insulation` | Millimeters of mineral wool around the liner, or 0 |
 | `--outside`, `--gas` | The outside air, and the gas as it leaves the stove, in °C to one decimal |
-| `--moisture` | The water in the wood, in percent of its wet weight |
+| `--moisture` | The water in the wood, in percent of its wet weight: at least 1 and below 100 |
 | `--burn-rate` | Kilograms of wood an hour, 2 by default |
 | `--cell` | The height of a cell in millimeters, 100 by default |
 | `-o`, `--out` | Where to save the picture, flue.svg by default |
+
+The limits refuse a bore in inches, a moisture given as a fraction and a height in millimeters.
+Other slips, such as feet or °F, can't be told from true values, so check the units in the answer.
 
 `--out` can also name a pipe. If it names standard output, as `--out /dev/stdout` does, the words go
 to standard error, so that they stay out of the picture. Closing that pipe early ends the command
 with 141, as it does other tools.
 
-It exits with 0 whether the flue is wet or dry, with 2 for a bad option, with 1 if it can't save
-or print, and with 102 if the system refuses it memory for the cells.
+It exits with 0 whether the flue is wet or dry, with 2 for a bad option, and with 1 if it can't
+save or print. A bad option prints no answer, and leaves any old picture alone.
 
 The answer is an estimate for a steady fire, in a flue that stands wholly in the outside air. It
 hasn't been compared with measured flues, and "none" doesn't mean that a flue needs no sweeping.
 
 ## What's proved
 These hold for every section that the program works out:
+- The bore, the moisture and the height are within the limits above, so no answer is given for any
+  that aren't. That values within them are accepted is only tested.
 - Condensation starts at the lowest cell whose wall is below the dew point, and there's no onset
   exactly when no cell is. The dew point and every temperature are finite numbers.
 - Going up from the stove, the gas never gets warmer, and is never colder than the outside air.
@@ -80,9 +85,10 @@ the check passes.
   compared with a plain model (src/model.tests), for generated houses. The model has its own copy of
   the same formulas and constants, so it catches a slip, but not a bad choice.
 - That larger cells never hide a wet wall that 1 mm cells find.
-- Reading the options, refusing bad ones, and turning a temperature that was given into a float.
+- Reading the options, the message and exit code for a bad one, and turning a temperature that was
+  given into a float.
 - That the picture agrees with the cells. Tests read it back, and compare the shading, the bands'
   marks and labels, the labels of both axes, the curves, the dew point's line and the color key.
 - That the wall's line crosses the dew point at the onset, and that no two labels meet.
 - Writing the picture to its file or pipe, keeping the words out of it, and the exit codes for a
-  failed save, a failed print and no memory.
+  failed save and a failed print.

@@ -4,8 +4,8 @@ import ./curves
 pub type Tenths = Decimal(1)
 pub type Hundredths = Decimal(2)
 
-// The water's share of the wet wood's weight, in percent.
-pub type Moisture = Tenths where 0 <= it < 100, "has to be at least 0% and below 100%"
+// The water's share of the wet wood's weight, in percent. A number under 1 is likely a fraction.
+pub type Moisture = Tenths where 1 <= it < 100, "has to be at least 1% and below 100%"
 
 // Kilograms of wood an hour, weighed wet.
 pub type BurnRate = Hundredths where it > 0, "has to be above 0 kg/h"

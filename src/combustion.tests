@@ -12,7 +12,7 @@ test "seasoned wood matches a calculation by hand" {
 }
 
 test "wetter wood always has a higher dew point, up to that of steam" {
-  for tenths in 0..999 {
+  for tenths in 10..999 {
     drier = burn(Tenths.units(tenths), 2).dew_point
     wetter = burn(Tenths.units(tenths + 1), 2).dew_point
     expect 35.0 < drier < wetter < 100.0

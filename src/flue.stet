@@ -24,10 +24,13 @@ pub table Liner | title: Str                | material: Material | thickness_mm:
   unlined       | "unlined brick"           | :brick             | 100.0             | 0.0
 }
 
+// The inside of the liner, in mm. A smaller number is likely in inches.
+pub type Diameter = Int where it >= 50, "has to be at least 50 mm"
+
+// A thickness, in mm.
 pub type Insulation = Int where it >= 0, "can't be less than 0 mm"
 
-// The diameter is that of the inside of the liner, and the insulation is a thickness in mm.
-pub data Flue { height: Millimeters, diameter: Millimeters, liner: Liner, insulation: Insulation }
+pub data Flue { height: Millimeters, diameter: Diameter, liner: Liner, insulation: Insulation }
 
 pub data Ring { material: Material, thickness_mm: F64 }
 

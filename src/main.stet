@@ -5,7 +5,7 @@ import unix { Stderr }
 import ./cells { Meters, Millimeters }
 import ./combustion { BurnRate, Moisture }
 import ./curves
-import ./flue { Flue, Insulation, Liner }
+import ./flue { Diameter, Flue, Insulation, Liner }
 import ./picture
 import ./report
 import ./section { Celsius, Conditions, Section }
@@ -15,12 +15,12 @@ claim before Section.new(flue, conditions, _) {
   flue.diameter >= 50 and 0 < flue.height <= 100_000 and 1 <= conditions.moisture < 100
 }
 
-type Height = Meters where it > 0, "has to be above 0 m"
+type Height = Meters where 0 < it <= 100, "has to be above 0 m and at most 100 m"
 
 // Shows where creosote will form in a flue.
 data Options {
   height: Height,           // from the stove to the top, in meters
-  diameter: Millimeters,    // inside the liner
+  diameter: Diameter,       // inside the liner
   liner: Liner,             // what the flue is made of
   insulation: Insulation,   // mineral wool around the liner, or 0 for none
   outside: Celsius,         // the outside air, in °C

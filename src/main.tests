@@ -76,10 +76,10 @@ test "the command prints what a plain model does" (sample: Sample) with scenario
 const most = "9223372036854775807"
 
 test "the ends of every option's range get an answer, in any combination" with scenarios {
-  sizes = each("--height 0.001 --cell 1", "--height 9223372036854775.807 --cell {most}")
+  sizes = each("--height 0.001 --cell 1", "--height 100 --cell {most}")
   wall =
-    "--diameter {each("1", most)} --insulation {each("0", most)} --liner {each("steel", "pumice")}"
-  fire = "--moisture {each("0", "99.9")} --burn-rate {each("0.01", "92233720368547758.07")}"
+    "--diameter {each("50", most)} --insulation {each("0", most)} --liner {each("steel", "pumice")}"
+  fire = "--moisture {each("1", "99.9")} --burn-rate {each("0.01", "92233720368547758.07")}"
   (coldest, hottest) = ("-273.1", "922337203685477580.7")
   (outside, gas) = each((coldest, coldest), (coldest, hottest), (hottest, hottest))
   with_tool(() => {
@@ -94,15 +94,16 @@ test "the ends of every option's range get an answer, in any combination" with s
 
 test "an impossible value is refused" with scenarios {
   (change, message) = each(
-    ("--height 0", "--height: has to be above 0 m"),
+    ("--height 0", "--height: has to be above 0 m and at most 100 m"),
+    ("--height -8", "--height: has to be above 0 m and at most 100 m"),
     ("--height 8.0001", "--height has to be a number with at most 3 decimal places"),
-    ("--diameter 0", "--diameter: has to be at least 1 mm"),
+    ("--diameter 0", "--diameter: has to be at least 50 mm"),
     ("--cell 0", "--cell: has to be at least 1 mm"),
     ("--insulation -1", "--insulation: can't be less than 0 mm"),
     ("--outside -273.2", "--outside: can't be below absolute zero"),
     ("--gas -0.1", "--gas can't be colder than --outside"),
-    ("--moisture 100", "--moisture: has to be at least 0% and below 100%"),
-    ("--moisture -1", "--moisture: has to be at least 0% and below 100%"),
+    ("--moisture 100", "--moisture: has to be at least 1% and below 100%"),
+    ("--moisture -1", "--moisture: has to be at least 1% and below 100%"),
     ("--burn-rate 0", "--burn-rate: has to be above 0 kg/h"),
   )
 

@@ -36,18 +36,10 @@ for out in /dev/stdout /dev/fd/1 link.svg shown.svg; do
   expect_apart "$out, to a file"
 done
 
-# A million cells still make a small picture.
-flue --height 1000 --cell 1 > printed
-expect_text printed 'Wet band: 1.606 m to 1000 m'
+# The most cells that a flue can have still make a small picture.
+flue --height 100 --cell 1 > printed
+expect_text printed 'Wet band: 1.606 m to 100 m'
 test "$(wc -c < flue.svg)" -lt 200000
-
-# A run whose cells can't fit in memory says so, and gives no answer.
-code=0
-flue --height 9223372036854775.807 --cell 1 --out huge.svg > printed 2> errors || code=$?
-test "$code" -eq 102
-expect_text errors 'ran out of memory'
-test ! -s printed
-test ! -e huge.svg
 
 # An answer that can't be printed is an error.
 if [ -c /dev/full ]; then
