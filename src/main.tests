@@ -25,6 +25,15 @@ test "a wet flue prints its onset and its band" with scenarios {
   })
 }
 
+test "the second line names the fire, which can decide the answer" with scenarios {
+  (change, rate, onset) = each(("", "2", "none\n"), ("--burn-rate 1", "1", "5.4 m ("))
+  with_tool(() => {
+    printed = run_command("{clay} --liner steel --insulation 25 {change}").stdout
+    expect printed.contains("onset: {onset}")
+    expect printed.lines()[1] == "Fire: {rate} kg of wood an hour at 20% moisture, 0.0 °C outside"
+  })
+}
+
 test "a dry flue prints none" with scenarios {
   with_tool(() => {
     printed = run_command("{clay} --liner pumice --insulation 50").stdout
