@@ -1,10 +1,6 @@
 # Notes
 
 ## Open questions about the spec
-- **How hard is the stove burning?** The spec's inputs don't give the flow of gas, which decides how
-  fast it cools. We assume 2 kg of wood an hour, and `--burn-rate` changes that. It can decide the
-  answer: the README's flue in steel with 25 mm of wool is dry at 2 kg, and wet from 5.4 m at 1 kg.
-  The picture gives the rate, but the printed words don't. Should the option be required?
 - **Can there be more than one band?** The spec speaks of bands, but gives one liner, one insulation
   and one outside temperature. The wall then only gets colder going up, so there is at most one
   band, and it reaches the top. All of the flue is taken to stand in the outside air.
@@ -39,6 +35,8 @@
 - These are refused too: gas colder than the outside air, a temperature below absolute zero, a cell
   or burn rate of 0 or less, and negative insulation.
 - The bore, the insulation, the cell, the temperatures and the burn rate have no upper limit.
+- The second printed line gives the fire, even when the burn rate is the default. Its rate and
+  moisture have no trailing zeros.
 - An unlined flue's insulation goes around the outside of its brick.
 - The dew point always has the same pale color, with blue below it and orange to red above. The ends
   of the scale depend on the flue, so each picture has its own key.

@@ -12,6 +12,7 @@ Build it with `stet build`, and then run:
 That saves flue.svg, replacing any that's there, and prints:
 
     Flue: 8 m high, 150 mm bore, clay liner in brick, no insulation
+    Fire: 2 kg of wood an hour at 20% moisture, 0.0 °C outside
     Gas: 200.0 °C at the stove, 49.9 °C at the top
     Coldest wall: 14.3 °C
     Dew point: 43.5 °C
@@ -84,6 +85,7 @@ the check passes.
   loss are compared with steam tables and calculations by hand. All that the command prints is
   compared with a plain model (src/model.tests), for generated houses. The model has its own copy of
   the same formulas and constants, so it catches a slip, but not a bad choice.
+- That the words give the flue and the fire, so that no two of them print the same.
 - That larger cells never hide a wet wall that 1 mm cells find.
 - Reading the options, the message and exit code for a bad one, and turning a temperature that was
   given into a float.

@@ -14,11 +14,66 @@ test "a wet flue prints its onset and its band" with scenarios {
     expect run_command(clay) == CommandResult {
       stdout: """
         Flue: 8 m high, 150 mm bore, clay liner in brick, no insulation
+        Fire: 2 kg of wood an hour at 20% moisture, 0.0 °C outside
         Gas: 200.0 °C at the stove, 49.9 °C at the top
         Coldest wall: 14.3 °C
         Dew point: 43.5 °C
         Condensation onset: 1.6 m (cell 17 of 80)
         Wet band: 1.6 m to 8 m
+
+        """,
+    }
+  })
+}
+
+test "the tallest flue, the narrowest bore and the driest wood are accepted" with scenarios {
+  change = "--height 100 --diameter 50 --moisture 1"
+  with_tool(() => {
+    expect run_command("{clay} {change}") == CommandResult {
+      stdout: """
+        Flue: 100 m high, 50 mm bore, clay liner in brick, no insulation
+        Fire: 2 kg of wood an hour at 1% moisture, 0.0 °C outside
+        Gas: 200.0 °C at the stove, 0.0 °C at the top
+        Coldest wall: 0.0 °C
+        Dew point: 38.0 °C
+        Condensation onset: 6.8 m (cell 69 of 1000)
+        Wet band: 6.8 m to 100 m
+
+        """,
+    }
+  })
+}
+
+test "the fire keeps its decimals, and a frost its sign" with scenarios {
+  change = "--liner steel --insulation 25 --outside -5.5 --moisture 17.5 --burn-rate 1.25"
+  with_tool(() => {
+    expect run_command("{clay} {change}") == CommandResult {
+      stdout: """
+        Flue: 8 m high, 150 mm bore, freestanding steel, 25 mm of insulation
+        Fire: 1.25 kg of wood an hour at 17.5% moisture, -5.5 °C outside
+        Gas: 200.0 °C at the stove, 57.4 °C at the top
+        Coldest wall: 32.8 °C
+        Dew point: 42.7 °C
+        Condensation onset: 6.4 m (cell 65 of 80)
+        Wet band: 6.4 m to 8 m
+
+        """,
+    }
+  })
+}
+
+test "bare steel is wet even with hot gas" with scenarios {
+  change = "--liner steel --gas 500"
+  with_tool(() => {
+    expect run_command("{clay} {change}") == CommandResult {
+      stdout: """
+        Flue: 8 m high, 150 mm bore, freestanding steel, no insulation
+        Fire: 2 kg of wood an hour at 20% moisture, 0.0 °C outside
+        Gas: 500.0 °C at the stove, 94.9 °C at the top
+        Coldest wall: 14.0 °C
+        Dew point: 43.5 °C
+        Condensation onset: 2.5 m (cell 26 of 80)
+        Wet band: 2.5 m to 8 m
 
         """,
     }

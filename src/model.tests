@@ -26,6 +26,7 @@ pub fn answer(house: House) -> Text {
 
   height = meters(house.height)
   wool = if house.insulation > 0 { "{house.insulation} mm of" } else { "no" }
+  wood = "{F64(house.burn_rate)} kg of wood an hour at {F64(house.moisture)}% moisture"
   onset = match first_wet {
     some((cell, at)) => "{meters(at)} (cell {cell} of {count})\nWet band: {meters(at)} to {height}"
     none => "none"
@@ -33,6 +34,7 @@ pub fn answer(house: House) -> Text {
 
   """
     Flue: {height} high, {house.diameter} mm bore, {title(house.liner)}, {wool} insulation
+    Fire: {wood}, {house.outside} °C outside
     Gas: {house.outside + house.rise} °C at the stove, {degrees(gas)} °C at the top
     Coldest wall: {degrees(wall)} °C
     Dew point: {degrees(dew_point)} °C

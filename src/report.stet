@@ -1,7 +1,7 @@
 // Puts a section into words.
 import ./cells { Meters }
 import ./flue { Flue }
-import ./section { Section, is_wet_from_onset_up, to_float }
+import ./section { Conditions, Section, is_wet_from_onset_up, to_float }
 
 pub fn summary(section: Section) -> Text {
   claim result.ends_with(verdict(section))
@@ -11,6 +11,7 @@ pub fn summary(section: Section) -> Text {
   top_gas = section.top_cell().gas
   stove_gas = to_float(section.conditions.stove_gas)
   var text = "Flue: {describe(section.flue)}\n"
+  text += "Fire: {describe_fire(section.conditions)}\n"
   text += "Gas: {celsius(stove_gas)} at the stove, {celsius(top_gas)} at the top\n"
   text += "Coldest wall: {celsius(section.coldest_wall())}\n"
   text += "Dew point: {celsius(section.dew_point)}\n"
@@ -53,6 +54,13 @@ fn verdict(section: Section) -> Text {
 pub fn describe(flue: Flue) -> Text {
   insulation = if flue.insulation == 0 { "no" } else { "{flue.insulation} mm of" }
   "{meters(flue.height)} high, {flue.diameter} mm bore, {flue.liner.title}, {insulation} insulation"
+}
+
+fn describe_fire(conditions: Conditions) -> Text {
+  rate = conditions.burn_rate.text().without_trailing_zeros()
+  moisture = conditions.moisture.text().without_trailing_zeros()
+  outside = celsius(to_float(conditions.outside))
+  "{rate} kg of wood an hour at {moisture}% moisture, {outside} outside"
 }
 
 pub fn meters(millimeters: Int) -> Text {

@@ -1,7 +1,6 @@
 import ./combustion { Hundredths, Tenths }
 import ./flue { Liner }
 import ./samples { Sample }
-import ./section { Conditions }
 
 test "heights are exact to the millimeter" {
   expect [0, 1, 1600, 10_000, 12_345].map(meters) == ["0 m", "0.001 m", "1.6 m", "10 m", "12.345 m"]
