@@ -1,7 +1,8 @@
 import ./drawn { elements, is_at }
-import ./flue { Flue }
+import ./flue { Flue, Liner }
 import ./picture
 import ./samples { House, Sample, clay_flue, winter }
+import ./section { Celsius, Conditions }
 
 const heights = Axis { low: 0, high: 8000, start: 800.0, end: 0.0 }
 const degrees = Axis { low: 0, high: 200, start: 0.0, end: 200.0 }
@@ -128,6 +129,23 @@ test "the key has each temperature's color above it, and spans every wall" (samp
     expect chart.shows(swatch.number("x") + swatch.number("width"), cold_edge + each_swatch)
     expect swatch.get("fill") == "{palette.css(scale.shade(cold_edge + each_swatch / 2.0))}"
   }
+}
+
+// Returns the labels that are a temperature and nothing else, from left to right.
+fn key_numbers(svg: Str) -> List<drawn.Element> {
+  elements(svg, "text")
+    .filter(text => text.text.strip_suffix(" °C") is some(number) and number.to_float() is not none)
+    .sorted_by(text => text.number("x"))
+}
+
+test "the key gives its cold end, the dew point and its hot end" {
+  (liner, stove_gas, numbers) = each(
+    (Liner.steel, Celsius(500), "14.0 °C, 43.5 °C, 72.2 °C"),
+    (Liner.clay, Celsius(200), "14.3 °C, 43.5 °C, 63.5 °C"),
+  )
+
+  svg = picture.draw(Section(Flue { ..clay_flue, liner }, Conditions { ..winter, stove_gas }, 100))
+  expect key_numbers(svg).map(number => number.text).join(", ") == numbers
 }
 
 test "the legend gives each line its own color" {
