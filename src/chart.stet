@@ -34,7 +34,7 @@ pub fn draw(section: Section, scale: Scale, heights: Axis) -> Html {
       <polyline id="wall" stroke="#33302b" points="{wall_points(steps, degrees, heights)}"/>
     </g>
     <g transform="translate(0 {heights.start})">
-      <g shape-rendering="crispEdges">{color_key(scale, degrees)}</g>
+      <g id="key" shape-rendering="crispEdges">{color_key(scale, degrees)}</g>
       <g transform="translate({left} 68)">
         <path d="M0 -4h24" stroke="#b3261e" stroke-width="2"/><text x="30">Flue gas</text>
         <path d="M110 -4h24" stroke="#33302b" stroke-width="2"/><text x="140">Inner wall</text>

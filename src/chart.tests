@@ -148,6 +148,35 @@ test "the key gives its cold end, the dew point and its hot end" {
   expect key_numbers(svg).map(number => number.text).join(", ") == numbers
 }
 
+fn key_color_at(svg: Str, x: F64) -> Text? {
+  elements(drawn.group(svg, "key"), "rect")
+    .first_where(swatch => 0.0 < x - swatch.number("x") < swatch.number("width"))
+    .map(swatch => swatch.get("fill"))
+}
+
+// Tries a house, and then any flue and fire at all, whose dew point may be far from the middle.
+test "each number on the key is the temperature of the color that it marks" (
+  sample: Sample,
+  flue: Flue,
+  conditions: Conditions,
+) {
+  for section in [sample.house().section(), Section(flue, conditions, flue.height.ceil_div(7))] {
+    svg = picture.draw(section)
+    walls = section.cells.map(cell => cell.wall).sorted()
+    scale = Scale.spanning(walls[0], section.dew_point, walls[walls.size - 1])
+    numbers = key_numbers(svg)
+    expect numbers.size == 3
+    for at, wall in [scale.cold, section.dew_point, scale.hot] {
+      x = numbers[at].number("x")
+      expect numbers[at].text == celsius(wall)
+      expect key_color_at(svg, x) == "{palette.css(scale.shade(wall))}"
+
+      // Neither side of the dew point is a sliver.
+      if at > 0 { expect x - numbers[at - 1].number("x") >= 150.0 }
+    }
+  }
+}
+
 test "the legend gives each line its own color" {
   svg = picture.draw(Section(clay_flue, winter, 100))
   for (id, name) in [("gas", "Flue gas"), ("wall", "Inner wall")] {
