@@ -11,8 +11,6 @@
 - **How much air does the stove get?** We assume 2.5 times what the fire uses, with no option to
   change it. A stove that's turned down to 1.5 times has a dew point 8 °C higher, so it can be wet
   where we print "none".
-- **Should the color key have numbers of its own?** It shares the chart's, so with hot gas and a
-  cold wall, as in bare steel at 500 °C, no number falls under it.
 
 ## Rules that must always hold
 1. Condensation starts at the lowest cell whose wall is below the dew point, and I'm told "none"
@@ -26,6 +24,7 @@
    with the cells.
 6. I get no answer for a bore under 50 mm, a moisture under 1% or of 100% and over, or a height over
    100 m or of 0 and under.
+7. Each number on the color key is the temperature of the color that it marks.
 
 ## Other rules that a user would notice
 - A cell's temperatures are those at its top, where it's coldest, and the onset is the height of its
@@ -40,6 +39,8 @@
 - An unlined flue's insulation goes around the outside of its brick.
 - The dew point always has the same pale color, with blue below it and orange to red above. The ends
   of the scale depend on the flue, so each picture has its own key.
+- The key's ends are the coldest and the hottest wall, or 20 °C from the dew point if that's further.
+  The dew point is always in its middle, so its two halves can cover different ranges.
 - With more than 500 cells, the chart joins them into steps up to two pixels tall. Each shows its
   coldest wall, and the line still crosses the dew point at the onset.
 - The picture is saved before anything is printed, so a failed save prints no answer.

@@ -2,7 +2,8 @@
 
 Shows a customer where creosote will form in a flue. It cools the gas up the flue cell by cell,
 prints where the inner wall first falls below the gas's dew point, and saves an SVG section that's
-shaded by wall temperature, with the wet bands marked.
+shaded by wall temperature, with the wet bands marked. Its color key gives the temperatures of the
+cold end, the dew point and the hot end.
 
 ## Running it
 Build it with `stet build`, and then run:
@@ -91,6 +92,7 @@ the check passes.
   given into a float.
 - That the picture agrees with the cells. Tests read it back, and compare the shading, the bands'
   marks and labels, the labels of both axes, the curves, the dew point's line and the color key.
+- That each number on the key is the temperature of the color that it marks.
 - That the wall's line crosses the dew point at the onset, and that no two labels meet.
 - Writing the picture to its file or pipe, keeping the words out of it, and the exit codes for a
   failed save and a failed print.

@@ -9,7 +9,13 @@ import ./section { Cell, Section, to_float }
 const left = 470.0
 const right = 870.0
 const dew_label_width = 124.0
-const key_swatches = 100
+
+// The key has one swatch for the dew point, and this many on each side of it.
+const swatches_per_side = 50
+const swatch_width = (right - left) / F64(2 * swatches_per_side)
+
+// A place on the key, counted from the dew point toward the hot end.
+type Swatch = Int where -swatches_per_side <= it <= swatches_per_side
 
 // This is about one for each row of pixels.
 const max_steps = 500
@@ -33,14 +39,8 @@ pub fn draw(section: Section, scale: Scale, heights: Axis) -> Html {
       <polyline id="gas" stroke="#b3261e" points="{gas_points(section, steps, degrees, heights)}"/>
       <polyline id="wall" stroke="#33302b" points="{wall_points(steps, degrees, heights)}"/>
     </g>
-    <g transform="translate(0 {heights.start})">
-      <g id="key" shape-rendering="crispEdges">{color_key(scale, degrees)}</g>
-      <g transform="translate({left} 68)">
-        <path d="M0 -4h24" stroke="#b3261e" stroke-width="2"/><text x="30">Flue gas</text>
-        <path d="M110 -4h24" stroke="#33302b" stroke-width="2"/><text x="140">Inner wall</text>
-        <text y="22">The flue is shaded by its inner wall, in the colors of the bar.</text>
-      </g>
-    </g>
+    {legend(heights.start + 46.0)}
+    {color_key(scale, heights.start + 86.0)}
     """
 }
 
@@ -63,8 +63,8 @@ fn temperature_labels(degrees: Axis, heights: Axis) -> List<Html> {
   degrees.ticks().map(tick => {
     x = degrees.pixel(F64(tick))
     """
-      <line x1="{x}" x2="{x}" y1="{heights.end}" y2="{heights.start + 24.0}" stroke="#e4e1da"/>
-      <text x="{x}" y="{heights.start + 38.0}" text-anchor="middle">{tick}°</text>
+      <line x1="{x}" x2="{x}" y1="{heights.end}" y2="{heights.start + 6.0}" stroke="#e4e1da"/>
+      <text x="{x}" y="{heights.start + 20.0}" text-anchor="middle">{tick}°</text>
       """
   })
 }
@@ -105,15 +105,53 @@ fn wall_points(steps: [Cell], degrees: Axis, heights: Axis) -> Text {
     .join(" ")
 }
 
-fn color_key(scale: Scale, degrees: Axis) -> List<Html> {
-  each_swatch = (scale.hot - scale.cold) / F64(key_swatches)
-  List.filled_by(key_swatches, i => {
-    wall = scale.cold + F64(i) * each_swatch
-    x = degrees.pixel(wall)
-    width = (degrees.pixel(wall + each_swatch) - x).round_to(2)
-    color = palette.css(scale.shade(wall + each_swatch / 2.0))
+fn legend(y: F64) -> Html {
+  """
+    <path d="M{left} {y - 4.0}h24" stroke="#b3261e" stroke-width="2"/>
+    <text x="{left + 30.0}" y="{y}">Flue gas</text>
+    <path d="M{left + 110.0} {y - 4.0}h24" stroke="#33302b" stroke-width="2"/>
+    <text x="{left + 140.0}" y="{y}">Inner wall</text>
     """
-      <rect x="{x}" y="6" width="{width}" height="14" fill="{color}"/>
+}
+
+// The key doesn't follow the chart's axis, on which hot gas would squeeze it. Each side of the dew
+// point gets half of it, as in the palette, so its numbers always have room.
+fn color_key(scale: Scale, top: F64) -> Html {
+  swatches: List<Html> = List.filled_by(2 * swatches_per_side + 1, i => {
+    swatch = i - swatches_per_side
+    color = palette.css(scale.shade(key_wall(scale, swatch)))
+    """
+      <rect x="{key_x(swatch) - swatch_width / 2.0}" y="{top}" width="{swatch_width}" height="14"
+        fill="{color}"/>
       """
   })
+
+  """
+    <text x="{left}" y="{top - 8.0}">The flue is shaded by its inner wall, in these colors:</text>
+    <g id="key" shape-rendering="crispEdges">{swatches}</g>
+    <g id="key-numbers">
+      {key_number(scale, -swatches_per_side, top + 14.0, "start")}
+      {key_number(scale, 0, top + 14.0, "middle")}
+      {key_number(scale, swatches_per_side, top + 14.0, "end")}
+    </g>
+    """
+}
+
+fn key_number(scale: Scale, swatch: Swatch, top: F64, anchor: Literal) -> Html {
+  x = key_x(swatch)
+  """
+    <line x1="{x}" x2="{x}" y1="{top}" y2="{top + 6.0}" stroke="#33302b"/>
+    <text x="{x}" y="{top + 20.0}" text-anchor="{anchor}">{celsius(key_wall(scale, swatch))}</text>
+    """
+}
+
+// Returns the middle of a swatch.
+fn key_x(swatch: Swatch) -> F64 { (left + right) / 2.0 + F64(swatch) * swatch_width }
+
+// Returns the temperature that a swatch stands for. This form is exact at the three that have
+// numbers.
+fn key_wall(scale: Scale, swatch: Swatch) -> F64 {
+  end = if swatch < 0 { scale.cold } else { scale.hot }
+  share = F64(swatch.abs()) / F64(swatches_per_side)
+  share * end + (1.0 - share) * scale.dew_point
 }

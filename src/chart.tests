@@ -56,7 +56,7 @@ fn Chart.shows(self, x: F64, temperature: F64) -> Bool {
 
 test "each temperature's label and line are at that temperature" (sample: Sample) {
   chart = chart_of(sample.house().section())
-  lines = elements(chart.svg, "line").filter(line => line.has("y2", "664"))
+  lines = elements(chart.svg, "line").filter(line => line.has("y2", "646"))
   expect chart.labels.size >= 3 and lines.size == chart.labels.size
   for at, label in chart.labels {
     for x in [label.number("x"), lines[at].number("x1"), lines[at].number("x2")] {
@@ -115,22 +115,6 @@ test "a step of many cells shows its coldest, and is at most two pixels tall" {
   expect bottom == section.flue.height
 }
 
-test "the key has each temperature's color above it, and spans every wall" (sample: Sample) {
-  section = sample.house().section()
-  chart = chart_of(section)
-  walls = section.cells.map(cell => cell.wall).sorted()
-  scale = Scale.spanning(walls[0], section.dew_point, walls[walls.size - 1])
-  swatches = elements(chart.svg, "rect").filter(rect => rect.has("y", "6"))
-  each_swatch = (scale.hot - scale.cold) / F64(swatches.size)
-  expect swatches.size >= 50
-  for at, swatch in swatches {
-    cold_edge = scale.cold + F64(at) * each_swatch
-    expect chart.shows(swatch.number("x"), cold_edge)
-    expect chart.shows(swatch.number("x") + swatch.number("width"), cold_edge + each_swatch)
-    expect swatch.get("fill") == "{palette.css(scale.shade(cold_edge + each_swatch / 2.0))}"
-  }
-}
-
 // Returns the labels that are a temperature and nothing else, from left to right.
 fn key_numbers(svg: Str) -> List<drawn.Element> {
   elements(svg, "text")
@@ -174,6 +158,35 @@ test "each number on the key is the temperature of the color that it marks" (
       // Neither side of the dew point is a sliver.
       if at > 0 { expect x - numbers[at - 1].number("x") >= 150.0 }
     }
+  }
+}
+
+test "the key runs evenly from each number to the next, and spans every wall" (sample: Sample) {
+  section = sample.house().section()
+  svg = picture.draw(section)
+  walls = section.cells.map(cell => cell.wall).sorted()
+  scale = Scale.spanning(walls[0], section.dew_point, walls[walls.size - 1])
+  swatches = elements(drawn.group(svg, "key"), "rect")
+  expect swatches.size == 101
+  for at, swatch in swatches {
+    reach = if at < 50 { section.dew_point - scale.cold } else { scale.hot - section.dew_point }
+    wall = section.dew_point + reach * F64(at - 50) / 50.0
+    expect swatch.number("x") == 468.0 + 4.0 * F64(at) and swatch.number("width") == 4.0
+    expect swatch.get("fill") == "{palette.css(scale.shade(wall))}"
+  }
+}
+
+test "a tick joins each of the key's numbers to its color" {
+  svg = picture.draw(Section(clay_flue, winter, 100))
+  bar = elements(drawn.group(svg, "key"), "rect")[0]
+  ticks = elements(drawn.group(svg, "key-numbers"), "line")
+  expect ticks.size == 3
+  for at, number in key_numbers(svg) {
+    x = number.number("x")
+    expect key_color_at(svg, x) == ["#1f4788", "#f6efdc", "#b3261e"][at]
+    expect ticks[at].number("x1") == x and ticks[at].number("x2") == x
+    expect ticks[at].number("y1") == bar.number("y") + bar.number("height")
+    expect 13.0 <= number.number("y") - ticks[at].number("y2") <= 16.0
   }
 }
 

@@ -54,7 +54,8 @@ test "the heading says what was entered" {
 test "each height's label and line are at that height" (sample: Sample) {
   section = sample.house().section()
   svg = draw(section)
-  labels = elements(svg, "text").filter(text => text.has("text-anchor", "end"))
+  labels =
+    elements(svg, "text").filter(text => text.has("text-anchor", "end") and text.has("x", "78"))
   lines =
     elements(svg, "line").filter(line => line.has("x1", "84") and line.has("stroke", "#e4e1da"))
   expect labels.size >= 2 and lines.size == labels.size
@@ -161,10 +162,14 @@ fn label(element: drawn.Element, baseline: F64) -> Label {
   Label { text: element.text, left, right: left + width, top: baseline - size, bottom: baseline }
 }
 
-// Leaves out the legend, which is the same in every picture.
+fn Label.is_on_page(self) -> Bool {
+  @left >= 0.0 and @right <= 900.0 and @top >= 0.0 and @bottom <= 780.0
+}
+
+// A band's text has no x of its own, since each of its lines has one.
 fn labels(svg: Str) -> List<Label> {
   var found = elements(svg, "text")
-    .filter(text => text.attributes.contains(" x=") and text.attributes.contains(" y="))
+    .filter(text => text.attributes.contains(" x="))
     .map(text => label(text, text.number("y")))
   marks = group(svg, "bands")
   for at, line in elements(marks, "tspan") {
@@ -207,8 +212,15 @@ test "every label is on the page, and clear of the others" (sample: Sample) {
 
   for svg in pictures {
     expect overlapping_labels(svg) == []
-    for box in labels(svg) {
-      expect box.left >= 0.0 and box.right <= 900.0 and box.top >= 0.0 and box.bottom <= 780.0
-    }
+    for box in labels(svg) { expect box.is_on_page() }
   }
+}
+
+test "the key's numbers have room at the ends of every temperature's range" {
+  (coldest, hottest) = (section.Celsius.units(-2731), section.Celsius.units(Int.max_value()))
+  (outside, stove_gas) = each((coldest, coldest), (coldest, hottest), (hottest, hottest))
+  svg = draw(Section(clay_flue, section.Conditions { ..winter, outside, stove_gas }, 100))
+  numbers = elements(group(svg, "key-numbers"), "text").map(text => label(text, text.number("y")))
+  expect numbers.size == 3 and numbers.all(number => number.is_on_page())
+  expect numbers[0].right < numbers[1].left and numbers[1].right < numbers[2].left
 }
