@@ -1,3 +1,4 @@
+import ./combustion { BurnRate }
 import ./drawn { elements, group }
 import ./samples { Sample, clay_flue, insulated_flue, winter }
 
@@ -216,11 +217,19 @@ test "every label is on the page, and clear of the others" (sample: Sample) {
   }
 }
 
-test "the key's numbers have room at the ends of every temperature's range" {
-  (coldest, hottest) = (section.Celsius.units(-2731), section.Celsius.units(Int.max_value()))
+fn expect_clear_labels(section: Section) {
+  svg = draw(section)
+  expect overlapping_labels(svg) == []
+  expect labels(svg).filter(box => not box.is_on_page()).map(box => box.text) == []
+}
+
+test "the labels have room at the ends of every option's range" {
+  most = Int.max_value()
+  (coldest, hottest) = (section.Celsius.units(-2731), section.Celsius.units(most))
   (outside, stove_gas) = each((coldest, coldest), (coldest, hottest), (hottest, hottest))
-  svg = draw(Section(clay_flue, section.Conditions { ..winter, outside, stove_gas }, 100))
-  numbers = elements(group(svg, "key-numbers"), "text").map(text => label(text, text.number("y")))
-  expect numbers.size == 3 and numbers.all(number => number.is_on_page())
-  expect numbers[0].right < numbers[1].left and numbers[1].right < numbers[2].left
+  (moisture, burn_rate) = (combustion.Moisture.units(each(10, 999)), BurnRate.units(each(1, most)))
+  (diameter, insulation) = each((50, 0), (most, most))
+  flue = Flue { height: each(1, 99_999, 100_000), diameter, liner: :flexible, insulation }
+  conditions = section.Conditions { outside, stove_gas, moisture, burn_rate }
+  expect_clear_labels(Section(flue, conditions, 1234))
 }
