@@ -194,6 +194,12 @@ fn overlapping_labels(svg: Str) -> List<(Text, Text)> {
   pairs
 }
 
+fn expect_clear_labels(section: Section) {
+  svg = draw(section)
+  expect overlapping_labels(svg) == []
+  expect labels(svg).filter(box => not box.is_on_page()).map(box => box.text) == []
+}
+
 test "a thin band at the top doesn't write over the dew point's label" {
   flue = Flue { height: 10_765, diameter: 283, liner: :pumice, insulation: 0 }
   conditions = section.Conditions { outside: 20.1, stove_gas: 452, moisture: 9.4, burn_rate: 2 }
@@ -206,21 +212,10 @@ test "a thin band at the top doesn't write over the dew point's label" {
 // flue is also cut off there.
 test "every label is on the page, and clear of the others" (sample: Sample) {
   whole = sample.house().section()
-  var pictures: List<Text> = [draw(whole)]
+  expect_clear_labels(whole)
   if wet_span(Section(whole.flue, whole.conditions, 1)) is some(wet) {
-    pictures.push(draw(Section(Flue { ..whole.flue, height: wet.bottom + 1 }, whole.conditions, 1)))
+    expect_clear_labels(Section(Flue { ..whole.flue, height: wet.bottom + 1 }, whole.conditions, 1))
   }
-
-  for svg in pictures {
-    expect overlapping_labels(svg) == []
-    for box in labels(svg) { expect box.is_on_page() }
-  }
-}
-
-fn expect_clear_labels(section: Section) {
-  svg = draw(section)
-  expect overlapping_labels(svg) == []
-  expect labels(svg).filter(box => not box.is_on_page()).map(box => box.text) == []
 }
 
 test "the labels have room at the ends of every option's range" {
@@ -232,4 +227,14 @@ test "the labels have room at the ends of every option's range" {
   flue = Flue { height: each(1, 99_999, 100_000), diameter, liner: :flexible, insulation }
   conditions = section.Conditions { outside, stove_gas, moisture, burn_rate }
   expect_clear_labels(Section(flue, conditions, 1234))
+}
+
+type AcceptedHeight = Int where 1 <= it <= 100_000
+
+test "the labels have room for any flue and fire" (
+  flue: Flue,
+  height: AcceptedHeight,
+  conditions: section.Conditions,
+) {
+  expect_clear_labels(Section(Flue { ..flue, height }, conditions, height.ceil_div(7)))
 }
