@@ -43,4 +43,6 @@
   The dew point is always in its middle, so its two halves can cover different ranges.
 - With more than 500 cells, the chart joins them into steps up to two pixels tall. Each shows its
   coldest wall, and the line still crosses the dew point at the onset.
+- No labels meet or leave the page. So the chart writes 200,000° as 2e5°, and a heading with very
+  long numbers gets smaller type.
 - The picture is saved before anything is printed, so a failed save prints no answer.

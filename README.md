@@ -93,6 +93,7 @@ the check passes.
 - That the picture agrees with the cells. Tests read it back, and compare the shading, the bands'
   marks and labels, the labels of both axes, the curves, the dew point's line and the color key.
 - That each number on the key is the temperature of the color that it marks.
-- That the wall's line crosses the dew point at the onset, and that no two labels meet.
+- That the wall's line crosses the dew point at the onset, and that no two labels meet or leave the
+  page. That test estimates how wide the letters are.
 - Writing the picture to its file or pipe, keeping the words out of it, and the exit codes for a
   failed save and a failed print.

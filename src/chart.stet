@@ -8,6 +8,7 @@ import ./section { Cell, Section, to_float }
 // The layout, in pixels.
 const left = 470.0
 const right = 870.0
+const page_right = 900.0
 const dew_label_width = 124.0
 
 // The key has one swatch for the dew point, and this many on each side of it.
@@ -26,14 +27,11 @@ pub fn draw(section: Section, scale: Scale, heights: Axis) -> Html {
   degrees = temperature_axis(section, scale)
   dew_point = degrees.pixel(section.dew_point)
   steps = steps_of(section)
-
-  // A band's label may be just left of the chart, so the dew point's stays over the chart.
-  anchor: Literal = if dew_point - dew_label_width / 2.0 < left { "start" } else { "middle" }
   """
     {temperature_labels(degrees, heights)}
     <line id="dew-point" x1="{dew_point}" x2="{dew_point}" y1="{heights.end - 6.0}" y2="{heights.start}"
       stroke="#1f4788" stroke-width="1.5" stroke-dasharray="6 4"/>
-    <text x="{dew_point}" y="{heights.end - 12.0}" text-anchor="{anchor}"
+    <text x="{dew_point}" y="{heights.end - 12.0}" text-anchor="{dew_label_anchor(dew_point)}"
       fill="#1f4788">Dew point {celsius(section.dew_point)}</text>
     <g fill="none" stroke-width="2" stroke-linejoin="round">
       <polyline id="gas" stroke="#b3261e" points="{gas_points(section, steps, degrees, heights)}"/>
@@ -42,6 +40,13 @@ pub fn draw(section: Section, scale: Scale, heights: Axis) -> Html {
     {legend(heights.start + 46.0)}
     {color_key(scale, heights.start + 86.0)}
     """
+}
+
+// Keeps the dew point's label on the page, and clear of a band's, which may be just left of the
+// chart.
+fn dew_label_anchor(x: F64) -> Literal {
+  if x - dew_label_width / 2.0 < left { return "start" }
+  if x + dew_label_width / 2.0 > page_right { "end" } else { "middle" }
 }
 
 // Spans the gas as well as every color of the scale.
@@ -64,9 +69,17 @@ fn temperature_labels(degrees: Axis, heights: Axis) -> List<Html> {
     x = degrees.pixel(F64(tick))
     """
       <line x1="{x}" x2="{x}" y1="{heights.end}" y2="{heights.start + 6.0}" stroke="#e4e1da"/>
-      <text x="{x}" y="{heights.start + 20.0}" text-anchor="middle">{tick}°</text>
+      <text x="{x}" y="{heights.start + 20.0}" text-anchor="middle">{tick_text(tick)}°</text>
       """
   })
+}
+
+// There's room for five digits between ticks, so 200,000 is written as 2e5.
+fn tick_text(tick: Int) -> Text {
+  digits = "{tick}"
+  if digits.size <= 5 { return digits }
+  leading = digits.trim_chars("0")
+  "{leading}e{digits.size - leading.size}"
 }
 
 // Returns the cells, joined into taller ones if there are too many to see. A dry cell is never

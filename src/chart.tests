@@ -65,6 +65,10 @@ test "each temperature's label and line are at that temperature" (sample: Sample
   }
 }
 
+test "a tick of more than five digits is written with a power of ten" {
+  expect [-250, 0, 80_000, 100_000, 150_000].map(tick_text) == ["-250", "0", "80000", "1e5", "15e4"]
+}
+
 test "the dew point's line and label are at the dew point" (sample: Sample) {
   section = sample.house().section()
   chart = chart_of(section)

@@ -17,6 +17,10 @@ const bore_radius = 42.0
 const max_wall_width = 56.0
 const min_ring_width = 3.0
 const deposit_width = 9.0
+const max_line_width = 860.0
+
+// An average letter is no wider than this share of its font's size.
+const letter_width = 0.55
 
 pub fn draw(section: Section) -> Text {
   claim never panics
@@ -71,12 +75,16 @@ fn headline(section: Section) -> Text {
 
 fn heading(section: Section) -> Html {
   conditions = section.conditions
+  fire = "Gas leaves the stove at {celsius(to_float(conditions.stove_gas))}, "
+    + "with {celsius(to_float(conditions.outside))} outside, "
+    + "burning {F64(conditions.burn_rate)} kg of wood an hour at {F64(conditions.moisture)}% moisture"
+
+  // Very long numbers get smaller type, to keep the line on the page.
+  fire_size = min(14.0, (max_line_width / (letter_width * F64(fire.char_count()))).floor())
   """
     <text x="30" y="46" font-size="24" font-weight="bold">{headline(section)}</text>
     <text x="30" y="72" font-size="14">{report.describe(section.flue)}</text>
-    <text x="30" y="92" font-size="14">Gas leaves the stove at {celsius(to_float(conditions.stove_gas))},
-      with {celsius(to_float(conditions.outside))} outside, burning {F64(conditions.burn_rate)} kg of wood
-      an hour at {F64(conditions.moisture)}% moisture</text>
+    <text x="30" y="92" font-size="{fire_size}">{fire}</text>
     """
 }
 
