@@ -67,6 +67,9 @@ These hold for every set of options that's accepted:
 - The section is made from the flue, the fire and the cell height that were given, and the picture
   and the words are both of that section. The words aren't printed until the picture is saved. That
   each option then has the right effect on the temperatures is only tested.
+- Every byte that's written to the picture's file or pipe is the picture's own, in its place. With
+  `--out /dev/stdout`, a save that succeeds has printed all of it. That a file or another pipe gets
+  all of it is only tested.
 - The printed words end with "none" if no cell is wet. Otherwise they end with the lowest wet cell's
   number and height, and a band from there to the top. The picture's headline is worded from that
   same cell. Writing a height out in meters, and putting the headline on the page, are only tested.
@@ -95,5 +98,5 @@ the check passes.
 - That each number on the key is the temperature of the color that it marks.
 - That the wall's line crosses the dew point at the onset, and that no two labels meet or leave the
   page. That test estimates how wide the letters are.
-- Writing the picture to its file or pipe, keeping the words out of it, and the exit codes for a
-  failed save and a failed print.
+- That the whole picture reaches the file or pipe that was named, that the words stay out of it, and
+  the exit codes for a failed save and a failed print.

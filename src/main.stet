@@ -1,6 +1,7 @@
 // Reads the command line, saves the picture and prints where condensation starts.
 import cli
 import io
+import system { Disk }
 import unix { Stderr }
 import ./cells { Meters, Millimeters }
 import ./combustion { BurnRate, Moisture }
@@ -107,6 +108,15 @@ type Stream = stdout | stderr
 
 // Returns the stream for the words, which mustn't end up in the picture.
 fn save_picture(out: Path, svg: Str) -> Stream {
+  // A claim can't name `add`, so these are about what the library does with the bytes that it gets.
+  // Whatever it writes to a file or a pipe is the picture's bytes at that place.
+  claim before Disk.write_at(_, at, data) { appears_at(svg.bytes, data, at) }
+
+  // On standard output, it prints the whole picture and nothing else.
+  claim before Stdout.write(data) { data == svg.bytes }
+  claim if succeeds { io.with_stdout never called or io.printed() == svg.bytes }
+  claim if succeeds { io.save_or_print returned _ }
+
   // This has to come first, since saving gives the name to a new file.
   takes_stdout = io.is_same_file(out, "/dev/stdout")
   io.save_or_print(out, add => add(svg))

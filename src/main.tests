@@ -23,6 +23,8 @@ test "a wet flue prints its onset and its band" with scenarios {
 
         """,
     }
+
+    expect read_file("flue.svg") is some(svg) and svg.contains(">Creosote forms<")
   })
 }
 
