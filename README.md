@@ -61,7 +61,9 @@ These hold for every section that the program works out:
   is in one. A band's heights take in all of its cells and no part of any other. A wet flue has one
   band, from the onset to the top.
 - The wall that's taken as the coldest is the coldest, and the color scale spans every wall and
-  turns at the dew point. Printing that wall, and drawing in those colors, are only tested.
+  turns at the dew point. The key's first, middle and last swatches stand for exactly that scale's
+  cold end, dew point and hot end. Printing that wall, and drawing those colors and the key's
+  numbers, are only tested.
 
 These hold for every set of options that's accepted:
 - The section is made from the flue, the fire and the cell height that were given, and the picture

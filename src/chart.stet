@@ -161,10 +161,19 @@ fn key_number(scale: Scale, swatch: Swatch, top: F64, anchor: Literal) -> Html {
 // Returns the middle of a swatch.
 fn key_x(swatch: Swatch) -> F64 { (left + right) / 2.0 + F64(swatch) * swatch_width }
 
-// Returns the temperature that a swatch stands for. This form is exact at the three that have
-// numbers.
+// Returns the temperature that a swatch stands for.
 fn key_wall(scale: Scale, swatch: Swatch) -> F64 {
+  require -274.0 <= scale.cold and scale.hot <= 1e18
+  claim if swatch == -swatches_per_side { result == scale.cold }
+  claim if swatch == 0 { result == scale.dew_point }
+  claim if swatch == swatches_per_side { result == scale.hot }
+
   end = if swatch < 0 { scale.cold } else { scale.hot }
   share = F64(swatch.abs()) / F64(swatches_per_side)
+  prove if swatch.abs() == swatches_per_side { share == 1.0 }
+  prove if share == 1.0 {
+    share * end == end and (1.0 - share) * scale.dew_point == 0.0
+  }
+
   share * end + (1.0 - share) * scale.dew_point
 }
