@@ -1,16 +1,7 @@
 # Notes
 
 ## Open questions about the spec
-- **Can there be more than one band?** The spec speaks of bands, but gives one liner, one insulation
-  and one outside temperature. The wall then only gets colder going up, so there is at most one
-  band, and it reaches the top. All of the flue is taken to stand in the outside air.
-- **Which kind of moisture?** We take the water's share of the wet log's weight. Many meters show
-  water over dry weight instead: their 25% is our 20%.
-- **Which dew point?** We take that of the gas's water, since the spec ties it to the fuel's
-  moisture. Tar can also settle on a wall that's warmer than that, and isn't marked.
-- **How much air does the stove get?** We assume 2.5 times what the fire uses, with no option to
-  change it. A stove that's turned down to 1.5 times has a dew point 8 °C higher, so it can be wet
-  where we print "none".
+None.
 
 ## Rules that must always hold
 1. Condensation starts at the lowest cell whose wall is below the dew point, and I'm told "none"

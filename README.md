@@ -36,6 +36,7 @@ With `--insulation 50` instead, it ends with `Condensation onset: none`.
 
 The limits refuse a bore in inches, a moisture given as a fraction and a height in millimeters.
 Other slips, such as feet or °F, can't be told from true values, so check the units in the answer.
+Many moisture meters show water over dry weight: their 25% is our 20%.
 
 `--out` can also name a pipe. If it names standard output, as `--out /dev/stdout` does, the words go
 to standard error, so that they stay out of the picture. Closing that pipe early ends the command
@@ -45,7 +46,10 @@ It exits with 0 whether the flue is wet or dry, with 2 for a bad option, and wit
 save or print. A bad option prints no answer, and leaves any old picture alone.
 
 The answer is an estimate for a steady fire, in a flue that stands wholly in the outside air. It
-hasn't been compared with measured flues, and "none" doesn't mean that a flue needs no sweeping.
+hasn't been compared with measured flues, and "none" doesn't mean that a flue needs no sweeping:
+- The stove is taken to draw 2.5 times the air that its fire uses. One that's turned down draws
+  less, which raises the dew point, so its flue can be wet where we print "none".
+- The dew point is that of the gas's water. Tar can settle on a dry wall too, and isn't marked.
 
 ## What's proved
 These hold for every section that the program works out:
@@ -61,16 +65,16 @@ These hold for every section that the program works out:
   is in one. A band's heights take in all of its cells and no part of any other. A wet flue has one
   band, from the onset to the top.
 - The wall that's taken as the coldest is the coldest, and the color scale spans every wall and
-  turns at the dew point. The key's first, middle and last swatches stand for exactly that scale's
-  cold end, dew point and hot end. Printing that wall, and drawing those colors and the key's
-  numbers, are only tested.
+  turns at the dew point. The three temperatures that are worked out for the key are exactly that
+  scale's cold end, dew point and hot end. Printing that wall, and drawing the colors and the key,
+  are only tested.
 
 These hold for every set of options that's accepted:
 - The section is made from the flue, the fire and the cell height that were given, and the picture
   and the words are both of that section. The words aren't printed until the picture is saved. That
   each option then has the right effect on the temperatures is only tested.
-- Every byte that's written to the picture's file or pipe is the picture's own, in its place. With
-  `--out /dev/stdout`, a save that succeeds has printed all of it. That a file or another pipe gets
+- Every byte that's written to the picture's file or pipe is the picture's own, in its place. A
+  successful save by way of standard output has printed all of it. That a file or another pipe gets
   all of it is only tested.
 - The printed words end with "none" if no cell is wet. Otherwise they end with the lowest wet cell's
   number and height, and a band from there to the top. The picture's headline is worded from that
