@@ -6,7 +6,8 @@ None.
 ## Rules that must always hold
 1. Condensation starts at the lowest cell whose wall is below the dew point, and I'm told "none"
    only when no cell is.
-2. Going up, the gas never gets warmer, and is never colder than the outside air.
+2. Going up, the gas never gets warmer, and is never colder than the outside air, whatever the
+   stretches.
 3. The cells cover my flue's height in whole millimeters, with no gap or overlap, and only the top
    one may be shorter.
 4. Each marked band is a whole run of cells below the dew point, and every such cell is in one. The
@@ -16,10 +17,21 @@ None.
 6. I get no answer for a bore under 50 mm, a moisture under 1% or of 100% and over, or a height over
    100 m or of 0 and under.
 7. Each number on the color key is the temperature of the color that it marks.
+8. A cell is wet if any part of it is, so no cell height hides a wet stretch or changes the coldest
+   wall.
+9. Without `--stretch`, the wall only gets colder going up, and a wet flue has one band, which
+   reaches the top.
+10. I get no answer for more than eight `--stretch`es, for tops that don't rise or that reach
+    `--height`, or for indoor air that's colder than the outside or above 50 °C.
 
 ## Other rules that a user would notice
-- A cell's temperatures are those at its top, where it's coldest, and the onset is the height of its
-  bottom. So the onset is up to one cell below the exact crossing, and never above it.
+- A cell's gas is that at its top, and its wall is the coldest anywhere in it. A stretch that only
+  touches its edge has no part in it. The onset is the height of a cell's bottom, so it's up to one
+  cell below the exact crossing, and never above it. A band can likewise end up to one cell late.
+- Gas enters each stretch as it left the last, and cools by that stretch's own bore, layers and air.
+  The outer face loses 8 W per m² and degree indoors, and 23 outside.
+- Where the air is at least as warm as the gas, the gas keeps its temperature, and the wall matches it.
+- A stretch's coldest wall is its own, whatever the cells.
 - A wall exactly at the dew point is dry. The comparison comes before any rounding for print.
 - The dew point is the same all the way up, and is for sea level.
 - These are refused too: gas colder than the outside air, a temperature below absolute zero, a cell
@@ -33,7 +45,10 @@ None.
 - The key's ends are the coldest and the hottest wall, or 20 °C from the dew point if that's further.
   The dew point is always in its middle, so its two halves can cover different ranges.
 - With more than 500 cells, the chart joins them into steps up to two pixels tall. Each shows its
-  coldest wall, and the line still crosses the dew point at the onset.
+  coldest wall, and the line is still below the dew point just where the bands are.
+- With stretches, each is drawn with its own layers and labeled with its bore, liner, insulation and
+  air, and indoors looks different from outside. The bore keeps one width. Every band is marked at
+  both ends, is labeled with its heights, and is visible however thin.
 - No labels meet or leave the page. So the chart writes 200,000° as 2e5°, and a heading with very
   long numbers gets smaller type.
 - The picture is saved before anything is printed, so a failed save prints no answer.
