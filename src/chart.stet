@@ -3,7 +3,8 @@ import markup
 import ./axis { Axis }
 import ./palette { Scale }
 import ./report { celsius }
-import ./section { Cell, Section, to_float }
+import ./section { Cell, Section }
+import ./temperature { to_float }
 
 // The layout, in pixels.
 const left = 470.0

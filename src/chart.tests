@@ -2,7 +2,8 @@ import ./drawn { elements, is_at }
 import ./flue { Flue, Liner }
 import ./picture
 import ./samples { House, Sample, clay_flue, winter }
-import ./section { Celsius, Conditions }
+import ./section { Conditions }
+import ./temperature { Celsius }
 
 const heights = Axis { low: 0, high: 8000, start: 800.0, end: 0.0 }
 const degrees = Axis { low: 0, high: 200, start: 0.0, end: 200.0 }

@@ -9,7 +9,8 @@ import ./curves
 import ./flue { Diameter, Flue, Insulation, Liner }
 import ./picture
 import ./report
-import ./section { Celsius, Conditions, Section }
+import ./section { Conditions, Section }
+import ./temperature { Celsius }
 
 // Every answer comes from a section, and none is made of sizes that are likely a slip in units.
 claim before Section.new(flue, conditions, _) {

@@ -7,7 +7,8 @@ import ./chart
 import ./flue { Flue, Material }
 import ./palette { Scale }
 import ./report { celsius, meters }
-import ./section { Section, to_float }
+import ./section { Section }
+import ./temperature { to_float }
 
 // The layout, in pixels. The flue's width isn't drawn to the same scale as its height.
 const flue_top = 140.0

@@ -1,6 +1,7 @@
 import ./combustion { BurnRate }
 import ./drawn { elements, group }
 import ./samples { Sample, clay_flue, insulated_flue, winter }
+import ./temperature { Celsius }
 
 data Bar { top: F64, bottom: F64, fill: Text }
 
@@ -220,7 +221,7 @@ test "every label is on the page, and clear of the others" (sample: Sample) {
 
 test "the labels have room at the ends of every option's range" {
   most = Int.max_value()
-  (coldest, hottest) = (section.Celsius.units(-2731), section.Celsius.units(most))
+  (coldest, hottest) = (Celsius.units(-2731), Celsius.units(most))
   (outside, stove_gas) = each((coldest, coldest), (coldest, hottest), (hottest, hottest))
   (moisture, burn_rate) = (combustion.Moisture.units(each(10, 999)), BurnRate.units(each(1, most)))
   (diameter, insulation) = each((50, 0), (most, most))

@@ -1,7 +1,8 @@
 // Puts a section into words.
 import ./cells { Meters }
 import ./flue { Flue }
-import ./section { Conditions, Section, is_wet_from_onset_up, to_float }
+import ./section { Conditions, Section, is_wet_from_onset_up }
+import ./temperature { to_float }
 
 pub fn summary(section: Section) -> Text {
   claim result.ends_with(verdict(section))

@@ -1,18 +1,10 @@
 // Cools the gas up the flue, cell by cell, and finds where the wall is below the dew point.
 import ./bands { Band }
 import ./cells { Millimeters, Span }
-import ./combustion { BurnRate, DewPoint, Moisture, Tenths }
+import ./combustion { BurnRate, DewPoint, Moisture }
 import ./curves { Share }
 import ./flue { Cooling, Flue }
-
-pub type Celsius = Tenths where it >= -273.1, "can't be below absolute zero"
-
-// The prover can follow this for every Celsius, and `F64(celsius)` only for small ones.
-pub fn to_float(celsius: Celsius) -> F64 {
-  claim -274.0 <= result <= 1e18
-
-  F64(celsius.units) / 10.0
-}
+import ./temperature { Celsius, to_float }
 
 // Gas that began colder than the outside air would have to warm up as it rose.
 pub data Conditions {

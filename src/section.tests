@@ -56,8 +56,3 @@ test "any flue and fire give finite temperatures" (flue: Flue, conditions: Condi
   section = Section(flue, conditions, flue.height.ceil_div(7))
   expect section.cells.all(cell => cell.gas.is_finite() and cell.wall.is_finite())
 }
-
-test "a temperature becomes the nearest float" (tenths: i32) {
-  celsius = Celsius.units(max(tenths, -2731))
-  expect to_float(celsius) == F64(celsius)
-}
