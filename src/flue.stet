@@ -6,6 +6,7 @@ import math { pi }
 import ./cells { Millimeters }
 import ./combustion { Flow }
 import ./curves { Share }
+import ./temperature { Celsius }
 
 // Conductivities are in W/(m K).
 pub table Material | conductivity: F64 {
@@ -30,12 +31,51 @@ pub type Diameter = Int where it >= 50, "has to be at least 50 mm"
 // A thickness, in mm.
 pub type Insulation = Int where it >= 0, "can't be less than 0 mm"
 
-pub data Flue { height: Millimeters, diameter: Diameter, liner: Liner, insulation: Insulation }
+// In °C. A larger number is likely in °F.
+pub type RoomTemperature = Celsius where it <= 50, "can't be above 50 °C"
+
+pub type Air = outside | indoors(RoomTemperature)
+
+// A part of the flue that's all alike. It runs from the one below it, or the stove, up to `top`.
+pub data Stretch {
+  top: Millimeters,
+  diameter: Diameter,
+  liner: Liner,
+  insulation: Insulation,
+  air: Air,
+}
+
+pub const max_lower_stretches = 8
+
+// The other fields describe what's above the `lower` stretches, which stands outside.
+pub data Flue {
+  height: Millimeters,
+  diameter: Diameter,
+  liner: Liner,
+  insulation: Insulation,
+  lower: List<Stretch> = [],
+}
+  where lower.size <= max_lower_stretches,
+    every stretch in lower { stretch.top < height },
+    every i in 1..lower.size { lower[i - 1].top < lower[i].top }
+
+pub fn Flue.top_stretch(self) -> Stretch {
+  Stretch {
+    top: @height,
+    diameter: @diameter,
+    liner: @liner,
+    insulation: @insulation,
+    air: :outside,
+  }
+}
+
+// Returns every stretch, from the stove up.
+pub fn Flue.stretches(self) -> List<Stretch> { @lower + [@top_stretch()] }
 
 pub data Ring { material: Material, thickness_mm: F64 }
 
 // Returns the layers of the wall, from the inside out.
-pub fn Flue.rings(self) -> List<Ring> {
+pub fn Stretch.rings(self) -> List<Ring> {
   claim result.size <= 3
   claim every ring in result { 0.0 < ring.thickness_mm <= 1e19 }
 
@@ -46,8 +86,8 @@ pub fn Flue.rings(self) -> List<Ring> {
   ].filter(ring => ring.thickness_mm > 0.0)
 }
 
-// The gas's excess over the outside temperature falls by a factor of e in each `length_mm`. The
-// inner wall has `wall_share` of that excess.
+// The gas's excess over the air's temperature falls by a factor of e in each `length_mm`. The inner
+// wall has `wall_share` of that excess.
 pub data Cooling { length_mm: F64, wall_share: Share } where 1e-30 <= length_mm <= 1e30
 
 // Flue gas at about 150 °C, in J/(kg K), Pa s and W/(m K).
@@ -59,13 +99,18 @@ const prandtl_factor: F64 = prandtl.pow(0.4)
 
 // Surface coefficients, in W/(m² K). Slow gas still stirs itself, which sets the inner minimum.
 const min_inner_coefficient = 4.0
-const outer_coefficient = 23.0
+
+// Indoor air is still, so it takes less heat than the wind does.
+table outer_coefficient(air: Air) -> F64 {
+  :outside    => 23.0
+  :indoors(_) => 8.0
+}
 
 // Below this the flow isn't turbulent, and the coefficient stops falling with it.
 const min_reynolds = 2300.0
 
 // Each resistance is that of a meter of flue, in m K/W.
-pub fn Flue.cooling(self, flow: Flow) -> Cooling {
+pub fn Stretch.cooling(self, flow: Flow) -> Cooling {
   claim never panics except [curves.library_is_wrong]
 
   bore = F64(@diameter) / 1000.0
@@ -80,7 +125,7 @@ pub fn Flue.cooling(self, flow: Flow) -> Cooling {
     diameter = outer_diameter
   }
 
-  wall += surface_resistance(diameter, outer_coefficient)
+  wall += surface_resistance(diameter, outer_coefficient(@air))
   prove 0.0 <= inner <= 100.0 and 1e-20 <= wall <= 700.0
   Cooling {
     length_mm: 1000.0 * flow * gas_heat_capacity * (inner + wall),

@@ -1,7 +1,7 @@
 import ./combustion { BurnRate, Moisture }
 
-fn six_inch(liner: Liner, insulation: Insulation) -> Flue {
-  Flue { height: 8000, diameter: 150, liner, insulation }
+fn six_inch(liner: Liner, insulation: Insulation) -> Stretch {
+  Stretch { top: 8000, diameter: 150, liner, insulation, air: :outside }
 }
 
 // By hand, in m K/W: 0.5305 inside, 0.0001 of steel, 0.7586 of wool and 0.0689 outside.
@@ -38,14 +38,14 @@ test "the gas keeps 1/e of its excess over one cooling length" {
   expect (cooling.kept_over(5000) - 0.367879).abs() < 1e-6
 }
 
-test "any flue and fire have a finite cooling length" (
-  flue: Flue,
+test "any stretch and fire have a finite cooling length" (
+  stretch: Stretch,
   moisture: Moisture,
   rate: BurnRate,
 ) {
-  cooling = flue.cooling(combustion.burn(moisture, rate).flow)
+  cooling = stretch.cooling(combustion.burn(moisture, rate).flow)
   expect cooling.length_mm > 0.0 and cooling.length_mm.is_finite()
-  expect cooling.kept_over(flue.height) <= cooling.kept_over(1)
+  expect cooling.kept_over(stretch.top) <= cooling.kept_over(1)
 }
 
 test "the insulation goes between the liner and the brick" {
@@ -71,4 +71,17 @@ test "each liner's wall matches a calculation by hand" {
   cooling = six_inch(liner, insulation).cooling(0.007)
   wall = cooling.wall_share * cooling.length_mm / 7560.0
   expect (wall - (of_liner + of_wool + of_brick + of_outside)).abs() < 2e-6
+}
+
+// By hand, in m K/W: 0.5305 inside, 0.0001 of steel and 1 / (8 π 0.151) = 0.2635 outside.
+test "bare steel indoors matches a calculation by hand" {
+  cooling = Stretch { ..six_inch(:steel, 0), air: :indoors(20) }.cooling(0.007)
+  expect (cooling.length_mm - 7560.0 * 0.7941).abs() < 2.0
+  expect (cooling.wall_share - 0.2636 / 0.7941).abs() < 1e-3
+}
+
+test "the rest of a flue is one more stretch, which stands outside" {
+  pipe = Stretch { top: 1500, diameter: 125, liner: :steel, insulation: 0, air: :indoors(20) }
+  flue = Flue { height: 8000, diameter: 150, liner: :clay, insulation: 25, lower: [pipe] }
+  expect flue.stretches() == [pipe, six_inch(:clay, 25)]
 }

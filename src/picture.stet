@@ -132,7 +132,7 @@ table fill_of(material: Material) -> Literal {
 
 // The rings are to scale with the bore, unless they'd be too wide to fit or too thin to see.
 fn rings(flue: Flue) -> List<Html> {
-  layers = flue.rings()
+  layers = flue.top_stretch().rings()
   pixels_per_mm = min(
     2.0 * bore_radius / F64(flue.diameter),
     max_wall_width / layers.sum(ring => ring.thickness_mm),

@@ -237,5 +237,5 @@ test "the labels have room for any flue and fire" (
   height: AcceptedHeight,
   conditions: section.Conditions,
 ) {
-  expect_clear_labels(Section(Flue { ..flue, height }, conditions, height.ceil_div(7)))
+  expect_clear_labels(Section(samples.with_height(flue, height), conditions, height.ceil_div(7)))
 }

@@ -8,6 +8,11 @@ pub const clay_flue = Flue { height: 8000, diameter: 150, liner: :clay, insulati
 pub const insulated_flue = Flue { ..clay_flue, liner: :pumice, insulation: 50 }
 pub const winter = Conditions { outside: 0, stove_gas: 200, moisture: 20, burn_rate: 2 }
 
+// Returns a flue that ends at `height`, without the lower stretches that would reach it.
+pub fn with_height(flue: Flue, height: Int) -> Flue {
+  Flue { ..flue, height, lower: flue.lower.filter(stretch => stretch.top < height) }
+}
+
 type Height = Int where 1 <= it <= 30_000
 type CellHeight = Int where 20 <= it <= 3000
 type Diameter = Int where 80 <= it <= 400

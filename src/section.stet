@@ -55,7 +55,8 @@ pub fn Section.new(flue: Flue, conditions: Conditions, cell_height: Millimeters)
   claim never panics except [curves.library_is_wrong]
 
   gas = combustion.burn(conditions.moisture, conditions.burn_rate)
-  cooled = cool(cells.split(flue.height, cell_height), flue.cooling(gas.flow), conditions)
+  cooled =
+    cool(cells.split(flue.height, cell_height), flue.top_stretch().cooling(gas.flow), conditions)
   wet = cooled.map(cell => cell.wall < gas.dew_point)
   Section {
     flue,

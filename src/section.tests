@@ -36,7 +36,8 @@ test "a wall exactly at the dew point is dry" {
 
 test "every cell lies on one exponential curve" (house: House) {
   section = house.section()
-  cooling = section.flue.cooling(combustion.burn(house.moisture, house.burn_rate).flow)
+  cooling =
+    section.flue.top_stretch().cooling(combustion.burn(house.moisture, house.burn_rate).flow)
   for cell in section.cells {
     excess = F64(house.rise) * (-F64(cell.span.top) / cooling.length_mm).exp()
     expect (cell.gas - F64(house.outside) - excess).abs() < 1e-8
