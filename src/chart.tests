@@ -149,7 +149,7 @@ test "each number on the key is the temperature of the color that it marks" (
   flue: Flue,
   conditions: Conditions,
 ) {
-  for section in [sample.house().section(), Section(flue, conditions, flue.height.ceil_div(7))] {
+  for section in [sample.house().section(), samples.any_section(flue, conditions)] {
     svg = picture.draw(section)
     walls = section.cells.map(cell => cell.wall).sorted()
     scale = Scale.spanning(walls[0], section.dew_point, walls[walls.size - 1])

@@ -36,6 +36,13 @@ pub type RoomTemperature = Celsius where it <= 50, "can't be above 50 °C"
 
 pub type Air = outside | indoors(RoomTemperature)
 
+pub fn Air.temperature(self, outside: Celsius) -> Celsius {
+  match self {
+    :outside => outside
+    :indoors(room) => room
+  }
+}
+
 // A part of the flue that's all alike. It runs from the one below it, or the stove, up to `top`.
 pub data Stretch {
   top: Millimeters,
@@ -71,6 +78,10 @@ pub fn Flue.top_stretch(self) -> Stretch {
 
 // Returns every stretch, from the stove up.
 pub fn Flue.stretches(self) -> List<Stretch> { @lower + [@top_stretch()] }
+
+pub fn Flue.has_no_air_below(self, outside: Celsius) -> Bool {
+  @lower.all(stretch => stretch.air.temperature(outside) >= outside)
+}
 
 pub data Ring { material: Material, thickness_mm: F64 }
 

@@ -142,7 +142,7 @@ test "the rings are drawn outward from the bore, on both sides" {
 }
 
 test "any flue and fire can be drawn" (flue: Flue, conditions: section.Conditions) {
-  svg = draw(Section(flue, conditions, flue.height.ceil_div(7)))
+  svg = draw(samples.any_section(flue, conditions))
   expect not svg.contains("NaN") and not svg.contains("Infinity")
 }
 
@@ -237,5 +237,5 @@ test "the labels have room for any flue and fire" (
   height: AcceptedHeight,
   conditions: section.Conditions,
 ) {
-  expect_clear_labels(Section(samples.with_height(flue, height), conditions, height.ceil_div(7)))
+  expect_clear_labels(samples.any_section(samples.with_height(flue, height), conditions))
 }

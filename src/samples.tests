@@ -1,12 +1,44 @@
 // Flues and fires that several modules' tests use.
 import random
 import ./combustion { Hundredths, Tenths }
-import ./flue { Flue, Liner }
+import ./flue { Air, Flue, Liner, Stretch }
 import ./section { Conditions }
 
 pub const clay_flue = Flue { height: 8000, diameter: 150, liner: :clay, insulation: 0 }
 pub const insulated_flue = Flue { ..clay_flue, liner: :pumice, insulation: 50 }
 pub const winter = Conditions { outside: 0, stove_gas: 200, moisture: 20, burn_rate: 2 }
+
+pub fn stretch(top: Int, diameter: Int, liner: Liner, insulation: Int, air: Air) -> Stretch {
+  Stretch { top, diameter, liner, insulation, air }
+}
+
+// With gas at 250 °C, it's wet where its bare pipe goes outside, and again above the roof.
+pub const twice_wet_flue = Flue {
+  ..clay_flue,
+  diameter: 225,
+  lower: [
+    stretch(1000, 125, :steel, 0, :indoors(20)),
+    stretch(1500, 125, :steel, 0, :outside),
+    stretch(4000, 150, :flexible, 25, :outside),
+    stretch(6550, 200, :clay, 0, :indoors(10.5)),
+  ],
+}
+
+pub const hot_fire = Conditions { ..winter, stove_gas: 250 }
+
+// Takes any flue and fire, and keeps the count of cells small. The command refuses a room that's
+// colder than the outside, so such a stretch is moved outside.
+pub fn any_section(flue: Flue, conditions: Conditions) -> section.Section {
+  lower = flue.lower.map(part => {
+    if part.air is :indoors(room) and room < conditions.outside {
+      Stretch { ..part, air: :outside }
+    } else {
+      part
+    }
+  })
+
+  section.Section(Flue { ..flue, lower }, conditions, flue.height.ceil_div(7))
+}
 
 // Returns a flue that ends at `height`, without the lower stretches that would reach it.
 pub fn with_height(flue: Flue, height: Int) -> Flue {
@@ -34,9 +66,9 @@ pub data House {
   burn_rate: BurnRate,
 }
 
-pub fn House.section(self) -> section.Section {
+pub fn House.section(self, lower: [Stretch] = []) -> section.Section {
   section.Section(
-    Flue { height: @height, diameter: @diameter, liner: @liner, insulation: @insulation },
+    Flue { height: @height, diameter: @diameter, liner: @liner, insulation: @insulation, lower },
     Conditions {
       outside: @outside,
       stove_gas: @outside + @rise,
@@ -71,6 +103,46 @@ fn typical_house(seed: u64) -> House {
     moisture: Tenths.units(rng.between(100, 400)),
     burn_rate: Hundredths.units(rng.between(80, 600)),
   }
+}
+
+// A house whose flue has up to eight lower stretches.
+pub data Stretched { sample: Sample, seed: u64 }
+
+// Tops are often a millimeter or two apart, or at a cell's edge or just beside it.
+pub fn Stretched.lower(self) -> List<Stretch> {
+  house = @sample.house()
+  var rng = random.new(@seed), tops = List<Int>(), top = 0
+  for _ in 0..rng.between(1, 8) {
+    anywhere = rng.between(1, house.height)
+    top = match rng.below(4) {
+      0 => top + rng.between(1, 3)
+      1 => anywhere.round_up(house.cell_height) + rng.between(-1, 1)
+      else => anywhere
+    }
+
+    if 0 < top < house.height { tops.push_unique(top) }
+  }
+
+  tops.sorted().map(height => {
+    room = Tenths.units(rng.between(house.outside.units, 500))
+    stretch(
+      height,
+      rng.between(100, 250),
+      Liner.all[rng.below(Liner.all.size)],
+      if rng.chance(0.5) { 0 } else { rng.between(1, 100) },
+      if rng.chance(0.5) { :outside } else { :indoors(room) },
+    )
+  })
+}
+
+pub fn Stretched.section(self) -> section.Section { @sample.house().section(@lower()) }
+
+test "typical flues in stretches often have several bands" {
+  counts = List.filled_by(100, seed => {
+    Stretched { sample: :typical(u64(seed)), seed: u64(seed + 100) }.section().bands.size
+  })
+
+  expect counts.count(count => count >= 2) >= 20 and counts.has(0)
 }
 
 test "typical houses are often dry, often wet for part of their height, and sometimes all wet" {

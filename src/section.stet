@@ -2,8 +2,9 @@
 import ./bands { Band }
 import ./cells { Millimeters, Span }
 import ./combustion { BurnRate, DewPoint, Moisture }
-import ./curves { Share }
-import ./flue { Cooling, Flue }
+import ./curves
+import ./flue { Flue }
+import ./passages { Passage }
 import ./temperature { Celsius, to_float }
 
 // Gas that began colder than the outside air would have to warm up as it rose.
@@ -14,8 +15,8 @@ pub data Conditions {
   burn_rate: BurnRate,
 } where stove_gas >= outside
 
-// The temperatures are in °C. They're taken at the top of the cell, where it's coldest, so that a
-// cell is wet if any part of it is.
+// The temperatures are in °C. The gas is that at the top of the cell. The wall is the coldest
+// anywhere in it, so that a cell is wet if any part of it is.
 pub data Cell { span: Span, gas: F64, wall: F64 }
 
 pub type Section {
@@ -23,6 +24,7 @@ pub type Section {
   pub readonly conditions: Conditions,
   pub readonly cell_height: Millimeters,
   pub readonly dew_point: DewPoint,
+  pub readonly passages: List<Passage>,
   pub readonly cells: List<Cell>,
   pub readonly bands: List<Band>,
 }
@@ -30,6 +32,7 @@ pub type Section {
   claim cells.covers(@cells.map(cell => cell.span), @flue.height, @cell_height)
   claim cells.are_stacked(@cells.map(cell => cell.span))
   claim only_cools(@cells, to_float(@conditions.stove_gas), to_float(@conditions.outside))
+  claim if @flue.lower.size == 0 { walls_only_cool(@cells) }
   claim every band in @bands { bands.is_maximal_run(band, wet_flags(@cells, @dew_point)) }
   claim bands.are_sorted_and_disjoint(@bands)
   claim every i, cell in @cells { (cell.wall < @dew_point) == bands.is_marked(@bands, i) }
@@ -39,30 +42,37 @@ spec fn wet_flags(cells_up: [Cell], dew_point: F64) -> [Bool] {
 }
 
 // Says that the gas never rises, from the stove on, and never falls below the outside air, and that
-// each wall is between the two, and no warmer than any wall below it.
+// each wall is between the two.
 spec fn only_cools(cells_up: [Cell], stove_gas: F64, outside: F64) -> Bool {
   (every cell in cells_up { outside <= cell.wall <= cell.gas <= stove_gas })
     and every j in 0..cells_up.size {
-      every i in 0..j {
-        cells_up[j].gas <= cells_up[i].gas and cells_up[j].wall <= cells_up[i].wall
-      }
+      every i in 0..j { cells_up[j].gas <= cells_up[i].gas }
     }
 }
 
+spec fn walls_only_cool(cells_up: [Cell]) -> Bool {
+  every j in 0..cells_up.size {
+    every i in 0..j { cells_up[j].wall <= cells_up[i].wall }
+  }
+}
+
 pub fn Section.new(flue: Flue, conditions: Conditions, cell_height: Millimeters) -> Section {
+  // A room that's colder than the outside could cool the gas below it.
+  require flue.has_no_air_below(conditions.outside)
   claim result.flue == flue and result.conditions == conditions
   claim result.cell_height == cell_height
   claim never panics except [curves.library_is_wrong]
 
   gas = combustion.burn(conditions.moisture, conditions.burn_rate)
-  cooled =
-    cool(cells.split(flue.height, cell_height), flue.top_stretch().cooling(gas.flow), conditions)
+  route = passages.follow(flue, gas.flow, conditions.stove_gas, conditions.outside)
+  cooled = cool(cells.split(flue.height, cell_height), route)
   wet = cooled.map(cell => cell.wall < gas.dew_point)
   Section {
     flue,
     conditions,
     cell_height,
     dew_point: gas.dew_point,
+    passages: route,
     cells: cooled,
     bands: bands.find(wet),
   }
@@ -102,8 +112,10 @@ pub fn Section.span_of(self, band: Band) -> Span {
   Span { bottom: @cells[band.first].span.bottom, top: @cells[band.last].span.top }
 }
 
-// The wall only gets colder going up, so a wet flue has one band, from the onset to the top.
+// In one stretch the wall only gets colder going up, so there's one band, from the onset to the
+// top.
 pub proof fn is_wet_from_onset_up(section: Section) {
+  require section.flue.lower.size == 0
   claim match section.onset() {
     none => section.bands.size == 0
     some(onset) => section.bands.size == 1
@@ -118,50 +130,46 @@ pub fn Section.coldest_wall(self) -> F64 {
   claim any cell in @cells { cell.wall == result }
   claim every cell in @cells { result <= cell.wall }
 
-  @top_cell().wall
+  var coldest = @cells[0].wall
+  for cell in @cells { coldest = min(coldest, cell.wall) }
+  coldest
 }
 
 pub fn Section.hottest_wall(self) -> F64 {
   claim any cell in @cells { cell.wall == result }
   claim every cell in @cells { cell.wall <= result }
 
-  @cells[0].wall
+  var hottest = @cells[0].wall
+  for cell in @cells { hottest = max(hottest, cell.wall) }
+  hottest
 }
 
-fn cool(spans: [Span], cooling: Cooling, conditions: Conditions) -> List<Cell> {
-  proved require every span in spans { 0 <= span.bottom < span.top }
+fn cool(spans: [Span], route: [Passage]) -> List<Cell> {
   claim result.map(cell => cell.span) == spans
-  claim only_cools(result, to_float(conditions.stove_gas), to_float(conditions.outside))
   claim never panics except [curves.library_is_wrong]
 
-  outside = to_float(conditions.outside)
-  stove_gas = to_float(conditions.stove_gas)
-  var cooled = List<Cell>(), gas = stove_gas
-  for at, span in spans {
-    invariant outside <= gas <= stove_gas
-    invariant only_cools(cooled, stove_gas, outside)
-    invariant at == 0 or identical(gas, cooled[at - 1].gas)
-    invariant at == 0 or identical(cooled[at - 1].wall, part_way(outside, gas, cooling.wall_share))
-
-    spec gas_below = gas
-    gas = part_way(outside, gas, cooling.kept_over(span.top - span.bottom))
-    proof part_way_keeps_order(outside, gas, gas_below, cooling.wall_share)
-    cooled.push(Cell { span, gas, wall: part_way(outside, gas, cooling.wall_share) })
+  var cooled = List<Cell>(), gas = route[0].entering
+  for span in spans {
+    cell = cool_cell(span, route, gas)
+    gas = cell.gas
+    cooled.push(cell)
   }
 
   cooled
 }
 
-fn part_way(cold: F64, hot: F64, share: Share) -> F64 {
-  require -1e18 <= cold <= hot <= 1e18
-  claim cold <= result <= hot
+fn cool_cell(span: Span, route: [Passage], gas_below: F64) -> Cell {
+  var at = 0
+  while route[at].span.top < span.top { at += 1 }
 
-  // With a share of 1, rounding alone can put the sum just above `hot`.
-  min(cold + (hot - cold) * share, hot)
-}
+  // Rounding on the curve mustn't make the gas warmer than in the cell below.
+  gas = min(route[at].gas_at(span.top), gas_below)
+  var wall = route[at].wall_beside(gas)
 
-// Rounding never gives cooler gas a warmer wall.
-proof fn part_way_keeps_order(cold: F64, warm: F64, hot: F64, share: Share) {
-  require -1e18 <= cold <= warm <= hot <= 1e18
-  claim part_way(cold, warm, share) <= part_way(cold, hot, share)
+  // A stretch that ends inside the cell may be colder than the one at its top.
+  for passage in route[..at] {
+    if passage.span.top > span.bottom { wall = min(wall, passage.coldest_wall()) }
+  }
+
+  Cell { span, gas, wall }
 }

@@ -1,4 +1,4 @@
-import ./samples { House, Sample, clay_flue, insulated_flue, winter }
+import ./samples { House, Sample, Stretched, clay_flue, insulated_flue, stretch, winter }
 
 // By hand: the cooling length is 5,762 mm and the wall has 28.75% of the gas's excess, so it starts
 // at 57.5 °C, and meets the dew point of 43.51 °C at 1,606 mm.
@@ -27,6 +27,7 @@ test "a wall exactly at the dew point is dry" {
     conditions: winter,
     cell_height: 8000,
     dew_point: 45.0,
+    passages: [],
     cells: [cell],
     bands: [],
   }
@@ -52,8 +53,66 @@ test "coarse cells never hide a wet wall" (sample: Sample) {
   expect coarse.onset() == fine.onset().map(millimeter => millimeter / house.cell_height)
 }
 
-// The cell height keeps the count small, whatever the flue's height is.
 test "any flue and fire give finite temperatures" (flue: Flue, conditions: Conditions) {
-  section = Section(flue, conditions, flue.height.ceil_div(7))
+  section = samples.any_section(flue, conditions)
   expect section.cells.all(cell => cell.gas.is_finite() and cell.wall.is_finite())
+}
+
+test "a flue can dry out above a wet stretch, and be coldest or hottest anywhere" {
+  section = Section(samples.twice_wet_flue, samples.hot_fire, 100)
+  expect section.bands == [Band { first: 10, last: 14 }, Band { first: 65, last: 79 }]
+  expect section.hottest_wall() == section.cells[15].wall
+
+  lined = Section(Flue { ..section.flue, insulation: 100 }, samples.hot_fire, 100)
+  expect lined.coldest_wall() == lined.cells[14].wall
+}
+
+test "a stretch wets each cell that holds a millimeter of it, and none that it only touches" {
+  (bottom, top, first, last) =
+    each((2000, 3000, 2, 2), (1999, 3000, 1, 2), (2000, 3001, 2, 3), (2500, 2501, 2, 2))
+
+  lower = [stretch(bottom, 150, :steel, 50, :indoors(20)), stretch(top, 150, :steel, 0, :outside)]
+  section = Section(Flue { ..insulated_flue, lower }, samples.hot_fire, 1000)
+  expect section.bands == [Band { first, last }]
+}
+
+test "in air that's at least as warm, the gas keeps its temperature and the wall matches it" {
+  room = stretch(4000, 150, :steel, 0, :indoors(each(45, 50)))
+  section =
+    Section(Flue { ..clay_flue, lower: [room] }, Conditions { ..winter, stove_gas: 45 }, 100)
+  expect section.cells[..40].all(cell => cell.gas == 45.0 and cell.wall == 45.0)
+  expect section.onset() == 40
+}
+
+test "a cell has the gas at its top, and the coldest wall of all its millimeters" (
+  stretched: Stretched,
+) {
+  coarse = stretched.section()
+  fine = Section(coarse.flue, coarse.conditions, 1)
+  for cell in coarse.cells {
+    millimeters = fine.cells[cell.span.bottom..cell.span.top]
+    expect cell.gas == millimeters.last()?.gas
+    expect cell.wall == millimeters.map(millimeter => millimeter.wall).min()
+  }
+
+  expect coarse.coldest_wall() == fine.coldest_wall()
+  for passage in coarse.passages {
+    millimeters = fine.cells[passage.span.bottom..passage.span.top]
+    expect passage.coldest_wall() == millimeters.map(millimeter => millimeter.wall).min()
+  }
+}
+
+test "splitting a flue into stretches that are all alike changes no temperature" (
+  stretched: Stretched,
+) {
+  house = stretched.sample.house()
+  whole = house.section()
+  split = house.section(stretched.lower().map(part => {
+    stretch(part.top, house.diameter, house.liner, house.insulation, :outside)
+  }))
+
+  for at, cell in split.cells {
+    expect (cell.gas - whole.cells[at].gas).abs() < 1e-8
+    expect (cell.wall - whole.cells[at].wall).abs() < 1e-8
+  }
 }
