@@ -1,47 +1,73 @@
 // A plain version of the whole command, for tests to compare it with.
 //
 // It shares no code or constant with the program, on purpose. It works in millimeters and grams,
-// takes each temperature straight from the exponential curve, and looks for wet cells one by one.
+// takes the wall at every millimeter from the exponential curve, and looks for wet cells one by
+// one.
 import math { pi }
-import ./flue { Liner }
+import ./flue { Liner, Stretch }
 import ./samples { House }
 
 // Returns all that the command should print.
-pub fn answer(house: House) -> Text {
+pub fn answer(house: House, lower: [Stretch] = []) -> Text {
   (dew_point, grams_a_second) = fire(house)
-  inside = inside_resistance(F64(house.diameter), grams_a_second)
-  total = inside + wall_resistance(house)
-  outside = F64(house.outside)
+  rest = samples.stretch(house.height, house.diameter, house.liner, house.insulation, :outside)
 
-  var bottom = 0, count = 0, gas = 0.0, wall = 0.0
-  var first_wet: (Int, Int)? = none
-  while bottom < house.height {
-    top = min(bottom + house.cell_height, house.height)
-    count += 1
-    gas = outside + F64(house.rise) * (-F64(top) / 1000.0 / (1.08 * grams_a_second * total)).exp()
-    wall = gas - (gas - outside) * inside / total
-    if wall < dew_point and first_wet is none { first_wet = (count, bottom) }
-    bottom = top
+  // The wall at the top of each millimeter.
+  var walls = List<F64>(), gas = F64(house.outside + house.rise), stretch_lines = ""
+  for at, stretch in lower + [rest] {
+    (air, outer_coefficient, place) = match stretch.air {
+      :outside => (F64(house.outside), 23.0, "outside")
+      :indoors(room) => (F64(room), 8.0, "indoors at {room} °C")
+    }
+
+    inside = inside_resistance(F64(stretch.diameter), grams_a_second)
+    total = inside + wall_resistance(stretch, outer_coefficient)
+    (bottom, excess) = (walls.size, gas - air)
+    for risen in 1..=stretch.top - bottom {
+      if excess > 0.0 {
+        gas = air + excess * (-F64(risen) / 1000.0 / (1.08 * grams_a_second * total)).exp()
+      }
+
+      walls.push(if excess > 0.0 { gas - (gas - air) * inside / total } else { gas })
+    }
+
+    stretch_lines += "Stretch {at + 1}: {meters(bottom)} to {meters(stretch.top)}, "
+      + "{build(stretch)}, {place}, coldest wall {coldest(walls[bottom..])} °C\n"
   }
 
-  height = meters(house.height)
-  wool = if house.insulation > 0 { "{house.insulation} mm of" } else { "no" }
   wood = "{F64(house.burn_rate)} kg of wood an hour at {F64(house.moisture)}% moisture"
-  onset = match first_wet {
-    some((cell, at)) => "{meters(at)} (cell {cell} of {count})\nWet band: {meters(at)} to {height}"
-    none => "none"
+  flue = if lower.is_empty() { build(rest) } else { "in {lower.size + 1} stretches" }
+  wet = walls.chunks(house.cell_height).map(cell => cell.any(wall => wall < dew_point))
+  [
+    "Flue: {meters(house.height)} high, {flue}\n",
+    "Fire: {wood}, {house.outside} °C outside\n",
+    if lower.is_empty() { "" } else { stretch_lines },
+    "Gas: {house.outside + house.rise} °C at the stove, {degrees(gas)} °C at the top\n",
+    "Coldest wall: {coldest(walls)} °C\n",
+    "Dew point: {degrees(dew_point)} °C\n",
+    verdict(wet, house),
+  ].join("")
+}
+
+fn verdict(wet: [Bool], house: House) -> Text {
+  first = wet.find(true) else return "Condensation onset: none\n"
+  onset = meters(first * house.cell_height)
+  var text = "Condensation onset: {onset} (cell {first + 1} of {wet.size})\n"
+  for at, is_wet in wet {
+    (bottom, top) = (at * house.cell_height, min((at + 1) * house.cell_height, house.height))
+    if is_wet and wet.get(at - 1) != true { text += "Wet band: {meters(bottom)}" }
+    if is_wet and wet.get(at + 1) != true { text += " to {meters(top)}\n" }
   }
 
-  """
-    Flue: {height} high, {house.diameter} mm bore, {title(house.liner)}, {wool} insulation
-    Fire: {wood}, {house.outside} °C outside
-    Gas: {house.outside + house.rise} °C at the stove, {degrees(gas)} °C at the top
-    Coldest wall: {degrees(wall)} °C
-    Dew point: {degrees(dew_point)} °C
-    Condensation onset: {onset}
-
-    """
+  text
 }
+
+fn build(stretch: Stretch) -> Text {
+  wool = if stretch.insulation > 0 { "{stretch.insulation} mm of" } else { "no" }
+  "{stretch.diameter} mm bore, {title(stretch.liner)}, {wool} insulation"
+}
+
+fn coldest(walls: [F64]) -> Text { degrees(walls.min() else panic("there's no wall")) }
 
 // Returns the dew point and the flow of gas, by counting the moles from a kilogram of wet wood.
 fn fire(house: House) -> (F64, F64) {
@@ -64,8 +90,8 @@ fn inside_resistance(bore_mm: F64, grams_a_second: F64) -> F64 {
   min(1.0 / (pi * nusselt * 0.034), 1000.0 / (pi * bore_mm * 4.0))
 }
 
-fn wall_resistance(house: House) -> F64 {
-  (conductivity, liner_mm, brick_mm) = match house.liner {
+fn wall_resistance(stretch: Stretch, outer_coefficient: F64) -> F64 {
+  (conductivity, liner_mm, brick_mm) = match stretch.liner {
     :steel => (16.0, 0.5, 0.0)
     :flexible => (16.0, 0.2, 100.0)
     :clay => (1.0, 15.0, 100.0)
@@ -73,13 +99,13 @@ fn wall_resistance(house: House) -> F64 {
     :unlined => (0.8, 100.0, 0.0)
   }
 
-  bore = F64(house.diameter) / 2.0
+  bore = F64(stretch.diameter) / 2.0
   liner = bore + liner_mm
-  wool = liner + F64(house.insulation)
+  wool = liner + F64(stretch.insulation)
   brick = wool + brick_mm
   rings =
     (liner / bore).ln() / conductivity + (wool / liner).ln() / 0.06 + (brick / wool).ln() / 0.8
-  (rings + 1000.0 / (23.0 * brick)) / (2.0 * pi)
+  (rings + 1000.0 / (outer_coefficient * brick)) / (2.0 * pi)
 }
 
 table title(liner: Liner) -> Str {

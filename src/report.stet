@@ -1,6 +1,7 @@
 // Puts a section into words.
-import ./cells { Meters }
-import ./flue { Flue }
+import ./cells { Meters, Span }
+import ./flue { Air, Flue, Stretch }
+import ./passages { Passage }
 import ./section { Conditions, Section, is_wet_from_onset_up }
 import ./temperature { to_float }
 
@@ -13,6 +14,10 @@ pub fn summary(section: Section) -> Text {
   stove_gas = to_float(section.conditions.stove_gas)
   var text = "Flue: {describe(section.flue)}\n"
   text += "Fire: {describe_fire(section.conditions)}\n"
+  if not section.flue.lower.is_empty() {
+    for at, passage in section.passages { text += stretch_line(at + 1, passage) }
+  }
+
   text += "Gas: {celsius(stove_gas)} at the stove, {celsius(top_gas)} at the top\n"
   text += "Coldest wall: {celsius(section.coldest_wall())}\n"
   text += "Dew point: {celsius(section.dew_point)}\n"
@@ -26,7 +31,7 @@ fn verdict(section: Section) -> Text {
   }
 
   claim every i, cell in section.cells {
-    if section.is_lowest_wet(i) {
+    if section.is_lowest_wet(i) and section.flue.lower.size == 0 {
       result
         == "Condensation onset: {meters(cell.span.bottom)} (cell {i + 1} of {section.cells.size})\n"
           + "Wet band: {meters(cell.span.bottom)} to {meters(section.flue.height)}\n"
@@ -53,9 +58,41 @@ fn verdict(section: Section) -> Text {
 }
 
 pub fn describe(flue: Flue) -> Text {
-  insulation = if flue.insulation == 0 { "no" } else { "{flue.insulation} mm of" }
-  "{meters(flue.height)} high, {flue.diameter} mm bore, {flue.liner.title}, {insulation} insulation"
+  build = if flue.lower.is_empty() {
+    describe_build(flue.top_stretch())
+  } else {
+    "in {flue.lower.size + 1} stretches"
+  }
+
+  "{meters(flue.height)} high, {build}"
 }
+
+fn stretch_line(number: Int, passage: Passage) -> Text {
+  stretch = passage.stretch
+  "Stretch {number}: {describe_span(passage.span)}, {describe_build(stretch)}, "
+    + "{describe_air(stretch.air)}, coldest wall {celsius(passage.coldest_wall())}\n"
+}
+
+fn describe_build(stretch: Stretch) -> Text {
+  "{describe_liner(stretch)}, {describe_insulation(stretch)}"
+}
+
+pub fn describe_liner(stretch: Stretch) -> Text {
+  "{stretch.diameter} mm bore, {stretch.liner.title}"
+}
+
+pub fn describe_insulation(stretch: Stretch) -> Text {
+  if stretch.insulation == 0 { "no insulation" } else { "{stretch.insulation} mm of insulation" }
+}
+
+pub fn describe_air(air: Air) -> Text {
+  match air {
+    :outside => "outside"
+    :indoors(room) => "indoors at {celsius(to_float(room))}"
+  }
+}
+
+pub fn describe_span(span: Span) -> Text { "{meters(span.bottom)} to {meters(span.top)}" }
 
 fn describe_fire(conditions: Conditions) -> Text {
   rate = conditions.burn_rate.text().without_trailing_zeros()

@@ -1,6 +1,7 @@
 import ./combustion { Hundredths, Tenths }
 import ./flue { Liner }
-import ./samples { Sample }
+import ./model
+import ./samples { Sample, Stretched }
 
 test "heights are exact to the millimeter" {
   expect [0, 1, 1600, 10_000, 12_345].map(meters) == ["0 m", "0.001 m", "1.6 m", "10 m", "12.345 m"]
@@ -28,4 +29,8 @@ test "the words tell apart any two flues or fires, however alike" (sample: Sampl
   )
 
   expect summary(Section(other_flue, other_fire, section.cell_height)) != summary(section)
+}
+
+test "the words for a flue in stretches are a plain model's" (stretched: Stretched) {
+  expect summary(stretched.section()) == model.answer(stretched.sample.house(), stretched.lower())
 }
