@@ -83,15 +83,16 @@ fn tick_text(tick: Int) -> Text {
   "{leading}e{digits.size - leading.size}"
 }
 
-// Returns the cells, joined into taller ones if there are too many to see. A dry cell is never
-// joined to a wet one.
+// Returns the cells, joined into taller ones if there are too many to see. Like a cell, a step has
+// the gas at its top and its coldest wall. A dry cell is never joined to a wet one.
 fn steps_of(section: Section) -> List<Cell> {
   cells_per_step = section.cells.size.ceil_div(max_steps)
   var steps = List<Cell>()
-  for stretch in section.cells.chunks_by(cell => cell.wall < section.dew_point) {
-    for run in stretch.chunks(cells_per_step) {
+  for alike in section.cells.chunks_by(cell => cell.wall < section.dew_point) {
+    for run in alike.chunks(cells_per_step) {
       var step = run[run.size - 1]
       step.span.bottom = run[0].span.bottom
+      for cell in run { step.wall = min(step.wall, cell.wall) }
       steps.push(step)
     }
   }
@@ -109,7 +110,7 @@ fn gas_points(section: Section, steps: [Cell], degrees: Axis, heights: Axis) -> 
 }
 
 // A cell has one wall temperature, so this is a staircase, and it crosses the dew point at the
-// bottom of the first wet cell.
+// ends of the bands.
 fn wall_points(steps: [Cell], degrees: Axis, heights: Axis) -> Text {
   steps
     .map(step => {

@@ -1,7 +1,7 @@
 import ./drawn { elements, is_at }
 import ./flue { Flue, Liner }
 import ./picture
-import ./samples { House, Sample, clay_flue, winter }
+import ./samples { House, Sample, Stretched, clay_flue, stretch, winter }
 import ./section { Conditions }
 import ./temperature { Celsius }
 
@@ -25,13 +25,14 @@ test "many cells are joined into steps that still cover the flue" {
   for i in 1..steps.size { expect steps[i].span.bottom == steps[i - 1].span.top }
 }
 
-test "both lines and the dew point stay on the chart" (house: House) {
-  section = house.section()
-  scale = Scale.spanning(section.top_cell().wall, section.dew_point, section.cells[0].wall)
-  axis = temperature_axis(section, scale)
-  expect left < axis.pixel(section.dew_point) < right
-  for cell in section.cells {
-    expect left <= axis.pixel(cell.wall) <= axis.pixel(cell.gas) <= right
+test "both lines and the dew point stay on the chart" (house: House, stretched: Stretched) {
+  for section in [house.section(), stretched.section()] {
+    scale = Scale.spanning(section.coldest_wall(), section.dew_point, section.hottest_wall())
+    axis = temperature_axis(section, scale)
+    expect left < axis.pixel(section.dew_point) < right
+    for cell in section.cells {
+      expect left <= axis.pixel(cell.wall) <= axis.pixel(cell.gas) <= right
+    }
   }
 }
 
@@ -232,4 +233,44 @@ test "the wall's line has every cell on its own side of the dew point" (
     expect steps[at].span.bottom <= cell.span.bottom and cell.span.top <= steps[at].span.top
     expect (steps[at].wall < section.dew_point) == (cell.wall < section.dew_point)
   }
+}
+
+test "the wall's line reaches a cold millimeter in the middle of a step" {
+  lower = [stretch(4003, 150, :steel, 50, :outside), stretch(4004, 150, :steel, 0, :outside)]
+  stove_gas = Celsius(each(60, 250, 600))  // So it's among wet cells, alone, or dry.
+  flue = Flue { ..samples.insulated_flue, lower }
+  section = Section(flue, Conditions { ..winter, stove_gas }, 1)
+  chart = chart_of(section)
+  corners = drawn.named(chart.svg, "polyline", "wall").points()
+  expect corners.min_by(((x, _)) => x) is some((x, y))
+    and chart.shows(x, section.cells[4003].wall)
+    and (y - 389.8).abs() < 1.0
+}
+
+test "in stretches, the wall's line is below the dew point just where the cells are wet" (
+  stretched: Stretched,
+  cell_height: FineCell,
+) {
+  coarse = stretched.section()
+  section = Section(coarse.flue, coarse.conditions, cell_height)
+  chart = chart_of(section)
+  dew_point = drawn.named(chart.svg, "line", "dew-point").number("x1")
+  corners = drawn.named(chart.svg, "polyline", "wall").points()
+  var first = 0
+  for step in corners.chunks(2) {
+    (x, y) = step[1]
+    last = section.cells.partition_point(cell => {
+      640.0 - 500.0 * F64(cell.span.top) / F64(section.flue.height) > y + 0.006
+    })
+
+    run = section.cells[first..=last]
+    expect is_at(step[0].1, run[0].span.bottom, section.flue.height)
+    expect chart.shows(x, run.map(cell => cell.wall).min() else panic("an empty step"))
+
+    // A wall within a hundredth of a pixel of the dew point is drawn on its line.
+    expect x == dew_point or run.all(cell => (cell.wall < section.dew_point) == (x < dew_point))
+    first = last + 1
+  }
+
+  expect first == section.cells.size
 }
