@@ -14,3 +14,16 @@ test "ticks are round, and stay on the axis" {
 test "any height has a few ticks" (height: Int) {
   if height >= 1 { expect 2 <= ticks(0, height).size <= max_intervals + 1 }
 }
+
+test "labels keep their places if there's room, and stack up within the axis if there isn't" {
+  heights = Axis { low: 0, high: 500, start: 500.0, end: 0.0 }
+  (middles, rows) = each(
+    ([100, 250, 400], [400.0, 250.0, 100.0]),
+    ([1, 2, 3], [480.0, 440.0, 400.0]),
+    ([250, 251, 252], [250.0, 210.0, 170.0]),
+    ([497, 498, 499], [100.0, 60.0, 20.0]),
+  )
+
+  spans = middles.map(middle => Span { bottom: middle - 1, top: middle + 1 })
+  expect heights.label_rows(spans, 40.0) == rows
+}

@@ -4,10 +4,12 @@ import markup
 import ./axis { Axis }
 import ./cells { Span }
 import ./chart
-import ./flue { Flue, Material }
+import ./flue { Material }
 import ./palette { Scale }
+import ./passages { Passage }
 import ./report { celsius, meters }
 import ./section { Section }
+import ./surroundings
 import ./temperature { to_float }
 
 // The layout, in pixels. The flue's width isn't drawn to the same scale as its height.
@@ -29,16 +31,19 @@ pub fn draw(section: Section) -> Text {
 
   heights = Axis { low: 0, high: section.flue.height, start: flue_bottom, end: flue_top }
   scale = scale_for(section)
+  margin = surroundings.margin(section)
+  (left, width) = (0.0 - margin, 900.0 + margin)
+  walls = section.passages.flat_map(passage => rings(passage, heights))
   picture: Html = """
-    <svg xmlns="http://www.w3.org/2000/svg" width="900" height="780" viewBox="0 0 900 780"
+    <svg xmlns="http://www.w3.org/2000/svg" width="{width}" height="780" viewBox="{left} 0 {width} 780"
       font-family="Helvetica, Arial, sans-serif" font-size="13" fill="#33302b">
     <title>{headline(section)}</title>
     {patterns}
-    <rect width="900" height="780" fill="#fff"/>
-    {heading(section)}
+    <rect width="900" height="780" fill="#fff"/>{surroundings.draw(section, heights)}
+    {heading(section, left + 30.0)}
     {height_labels(heights)}
     {stove}
-    <g id="rings">{rings(section.flue)}</g>
+    <g id="rings">{walls}</g>
     <g id="cells" shape-rendering="crispEdges">{stripes(section, scale, heights)}</g>
     {chart.draw(section, scale, heights)}
     <g id="bands">{band_marks(section, scale, heights)}</g>
@@ -74,7 +79,7 @@ fn headline(section: Section) -> Text {
   "Condensation starts {meters(bottom)} above the stove"
 }
 
-fn heading(section: Section) -> Html {
+fn heading(section: Section, x: F64) -> Html {
   conditions = section.conditions
   fire = "Gas leaves the stove at {celsius(to_float(conditions.stove_gas))}, "
     + "with {celsius(to_float(conditions.outside))} outside, "
@@ -83,9 +88,9 @@ fn heading(section: Section) -> Html {
   // Very long numbers get smaller type, to keep the line on the page.
   fire_size = min(14.0, (max_line_width / (letter_width * F64(fire.char_count()))).floor())
   """
-    <text x="30" y="46" font-size="24" font-weight="bold">{headline(section)}</text>
-    <text x="30" y="72" font-size="14">{report.describe(section.flue)}</text>
-    <text x="30" y="92" font-size="{fire_size}">{fire}</text>
+    <text x="{x}" y="46" font-size="24" font-weight="bold">{headline(section)}</text>
+    <text x="{x}" y="72" font-size="14">{report.describe(section.flue)}</text>
+    <text x="{x}" y="92" font-size="{fire_size}">{fire}</text>
     """
 }
 
@@ -131,10 +136,12 @@ table fill_of(material: Material) -> Literal {
 }
 
 // The rings are to scale with the bore, unless they'd be too wide to fit or too thin to see.
-fn rings(flue: Flue) -> List<Html> {
-  layers = flue.top_stretch().rings()
+fn rings(passage: Passage, heights: Axis) -> List<Html> {
+  layers = passage.stretch.rings()
+  top = heights.pixel(F64(passage.span.top))
+  height = (heights.pixel(F64(passage.span.bottom)) - top).round_to(2)
   pixels_per_mm = min(
-    2.0 * bore_radius / F64(flue.diameter),
+    2.0 * bore_radius / F64(passage.stretch.diameter),
     max_wall_width / layers.sum(ring => ring.thickness_mm),
   )
 
@@ -143,7 +150,7 @@ fn rings(flue: Flue) -> List<Html> {
     width = max(ring.thickness_mm * pixels_per_mm, min_ring_width).round()
     for x in [center - inner - width, center + inner] {
       shapes.push("""
-        <rect x="{x}" y="{flue_top}" width="{width}" height="{flue_bottom - flue_top}"
+        <rect x="{x}" y="{top}" width="{width}" height="{height}"
           fill="{fill_of(ring.material)}"/>
         """)
     }

@@ -1,6 +1,7 @@
 import ./combustion { BurnRate }
 import ./drawn { elements, group }
-import ./samples { Sample, clay_flue, insulated_flue, winter }
+import ./flue { Air, Flue }
+import ./samples { Sample, Stretched, clay_flue, hot_fire, insulated_flue, twice_wet_flue, winter }
 import ./temperature { Celsius }
 
 data Bar { top: F64, bottom: F64, fill: Text }
@@ -164,8 +165,14 @@ fn label(element: drawn.Element, baseline: F64) -> Label {
   Label { text: element.text, left, right: left + width, top: baseline - size, bottom: baseline }
 }
 
-fn Label.is_on_page(self) -> Bool {
-  @left >= 0.0 and @right <= 900.0 and @top >= 0.0 and @bottom <= 780.0
+fn Label.is_on_page(self, svg: Str) -> Bool {
+  page = elements(svg, "svg")[0]
+  page_left = 900.0 - page.number("width")
+  page.has("viewBox", "{page_left} 0 {page.get("width")} 780")
+    and @left >= page_left
+    and @right <= 900.0
+    and @top >= 0.0
+    and @bottom <= 780.0
 }
 
 // A band's text has no x of its own, since each of its lines has one.
@@ -175,7 +182,7 @@ fn labels(svg: Str) -> List<Label> {
     .map(text => label(text, text.number("y")))
   marks = group(svg, "bands")
   for at, line in elements(marks, "tspan") {
-    found.push(label(line, elements(marks, "text")[0].number("y") + 15.0 * F64(at)))
+    found.push(label(line, elements(marks, "text")[at / 2].number("y") + 15.0 * F64(at % 2)))
   }
 
   found
@@ -198,7 +205,7 @@ fn overlapping_labels(svg: Str) -> List<(Text, Text)> {
 fn expect_clear_labels(section: Section) {
   svg = draw(section)
   expect overlapping_labels(svg) == []
-  expect labels(svg).filter(box => not box.is_on_page()).map(box => box.text) == []
+  expect labels(svg).filter(box => not box.is_on_page(svg)).map(box => box.text) == []
 }
 
 test "a thin band at the top doesn't write over the dew point's label" {
@@ -238,4 +245,70 @@ test "the labels have room for any flue and fire" (
   conditions: section.Conditions,
 ) {
   expect_clear_labels(samples.any_section(samples.with_height(flue, height), conditions))
+}
+
+test "in stretches, the heading gives no build, and each stretch's label gives its own" {
+  svg = draw(Section(twice_wet_flue, hot_fire, 100))
+  expect elements(svg, "text").any(text => text.text == "8 m high, in 5 stretches")
+  lines = elements(group(svg, "stretches"), "text").map(text => text.text)
+  expect elements(svg, "text").count(text => text.text.contains("bore")) == 5
+  expect lines.chunks(3).map(words => words.join(" / ")) == [
+    "0 m to 1 m, indoors at 20.0 °C / 125 mm bore, freestanding steel / no insulation",
+    "1 m to 1.5 m, outside / 125 mm bore, freestanding steel / no insulation",
+    "1.5 m to 4 m, outside / 150 mm bore, flexible steel in brick / 25 mm of insulation",
+    "4 m to 6.55 m, indoors at 10.5 °C / 200 mm bore, clay liner in brick / no insulation",
+    "6.55 m to 8 m, outside / 225 mm bore, clay liner in brick / no insulation",
+  ]
+}
+
+fn layers(svg: Str) -> List<Text> {
+  elements(group(svg, "rings"), "rect")
+    .map(rect => "{rect.get("x")}+{rect.get("width")} {rect.get("fill")}")
+}
+
+test "each stretch has the layers of a flue that's built like it, between its own heights" (
+  stretched: Stretched,
+) {
+  section = stretched.section()
+  svg = draw(section)
+  (shown, places) = (layers(svg), bars(svg, "rings"))
+  var at = 0, bottom = 0
+  for stretch in section.flue.stretches() {
+    (diameter, liner, insulation) = (stretch.diameter, stretch.liner, stretch.insulation)
+    for layer in layers(draw(Section(Flue { height: 1, diameter, liner, insulation }, winter, 1))) {
+      expect shown[at] == layer
+      expect is_at(places[at].bottom, bottom, section)
+        and is_at(places[at].top, stretch.top, section)
+      at += 1
+    }
+
+    bottom = stretch.top
+  }
+
+  expect at == shown.size
+}
+
+test "each stretch's air is colored between its heights, and leads to its label" (
+  stretched: Stretched,
+) {
+  section = stretched.section()
+  if section.flue.lower.is_empty() { return }
+  svg = draw(section)
+  panels = elements(group(svg, "stretches"), "polygon")
+  lines = elements(group(svg, "stretches"), "text").map(text => label(text, text.number("y")))
+  expect panels.size == section.flue.lower.size + 1 and lines.size == 3 * panels.size
+  var bottom = 0
+  for at, stretch in section.flue.stretches() {
+    corners = panels[at].points()
+    expect panels[at].has("fill", if stretch.air is :outside { "#f0f6fb" } else { "#fbe6c2" })
+    expect corners[..2].all(((_, y)) => is_at(y, bottom, section))
+    expect corners[6..].all(((_, y)) => is_at(y, stretch.top, section))
+    expect lines[3 * at].text.starts_with("{in_meters(bottom)} to {in_meters(stretch.top)}, ")
+    for line in lines[3 * at..3 * at + 3] {
+      expect corners[3].0 < line.left and line.right < corners[2].0
+      expect corners[4].1 < line.top and line.bottom < corners[3].1
+    }
+
+    bottom = stretch.top
+  }
 }

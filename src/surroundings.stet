@@ -1,0 +1,74 @@
+// Draws the air around each stretch, and its label, in a margin that's added left of the page.
+import markup
+import ./axis { Axis }
+import ./flue { Air }
+import ./passages { Passage }
+import ./report
+import ./section { Section }
+
+// The layout, in pixels. A panel runs from behind the flue to the page's old edge, at 0, and then
+// leans up or down to meet its label. Nine labels fit in the flue's height.
+const panel_right = 310.0
+const lean_width = 50.0
+const label_height = 54.0
+const padding = 10.0
+const page_padding = 20.0
+
+// No line of a label has letters wider than this, on average.
+const letter_width = 7.5
+
+// Returns how much wider the page has to be.
+pub fn margin(section: Section) -> F64 {
+  if section.flue.lower.is_empty() { return 0.0 }
+
+  var longest = 0
+  for passage in section.passages {
+    for line in label(passage) { longest = max(longest, line.char_count()) }
+  }
+
+  page_padding + (F64(longest) * letter_width).ceil() + 2.0 * padding + lean_width
+}
+
+pub fn draw(section: Section, heights: Axis) -> Html {
+  if section.flue.lower.is_empty() { return "" }
+
+  width = margin(section)
+  rows = heights.label_rows(section.passages.map(passage => passage.span), label_height)
+  var panels = List<Html>()
+  for at, passage in section.passages {
+    panels.push(panel(passage, heights, page_padding - width, rows[at]))
+  }
+
+  """
+    <rect x="{-width}" width="{width + 1.0}" height="780" fill="#fff"/>
+    <g id="stretches">{panels}</g>
+    """
+}
+
+fn label(passage: Passage) -> [Text; 3] {
+  [
+    "{report.describe_span(passage.span)}, {report.describe_air(passage.stretch.air)}",
+    report.describe_liner(passage.stretch),
+    report.describe_insulation(passage.stretch),
+  ]
+}
+
+table fill_of(air: Air) -> Literal {
+  :outside    => "#f0f6fb"
+  :indoors(_) => "#fbe6c2"
+}
+
+fn panel(passage: Passage, heights: Axis, left: F64, row: F64) -> Html {
+  (bottom, top) = (heights.pixel(F64(passage.span.bottom)), heights.pixel(F64(passage.span.top)))
+  (low, high) = (row + label_height / 2.0 - 2.0, row - label_height / 2.0 + 2.0)
+  outline = "{panel_right},{bottom} 0,{bottom} {-lean_width},{low} {left},{low} "
+    + "{left},{high} {-lean_width},{high} 0,{top} {panel_right},{top}"
+  [place, liner, insulation] = label(passage)
+  """
+    <polygon points="{outline}" fill="{fill_of(passage.stretch.air)}" stroke="#b5afa3"
+      stroke-linejoin="round"/>
+    <text x="{left + padding}" y="{row - 11.0}" font-weight="bold">{place}</text>
+    <text x="{left + padding}" y="{row + 4.0}">{liner}</text>
+    <text x="{left + padding}" y="{row + 19.0}">{insulation}</text>
+    """
+}
