@@ -20,7 +20,11 @@ const bore_radius = 42.0
 const max_wall_width = 56.0
 const min_ring_width = 3.0
 const deposit_width = 9.0
+const band_label_height = 36.0
 const max_line_width = 860.0
+
+// This makes a band at least 5 pixels tall.
+const thinnest_bands_per_flue = 100
 
 // An average letter is no wider than this share of its font's size.
 const letter_width = 0.55
@@ -39,8 +43,8 @@ pub fn draw(section: Section) -> Text {
       font-family="Helvetica, Arial, sans-serif" font-size="13" fill="#33302b">
     <title>{headline(section)}</title>
     {patterns}
-    <rect width="900" height="780" fill="#fff"/>{surroundings.draw(section, heights)}
-    {heading(section, left + 30.0)}
+    <rect width="900" height="780" fill="#fff"/>{surroundings.paper(margin)}
+    {heading(section, left + 30.0)}{surroundings.draw(section, heights)}
     {height_labels(heights)}
     {stove}
     <g id="rings">{walls}</g>
@@ -172,22 +176,81 @@ fn stripes(section: Section, scale: Scale, heights: Axis) -> List<Html> {
 
 // Each band is a deposit on both faces of the liner, with a line across the flue where it starts.
 fn band_marks(section: Section, scale: Scale, heights: Axis) -> List<Html> {
-  section.bands.map(band => {
-    span = section.span_of(band)
+  spans = section.bands.map(band => section.span_of(band))
+  rows = heights.label_rows(spans, band_label_height)
+  var marks = List<Html>()
+  for at, band in section.bands {
     color = palette.css(palette.tint(scale.shade(section.cells[band.last].wall)))
-    bottom = heights.pixel(F64(span.bottom))
-    middle = (bottom + heights.pixel(F64(span.top))) / 2.0
+    marks.push(
+      if section.flue.lower.is_empty() {
+        band_to_the_top(spans[at], heights, color)
+      } else {
+        band_among_stretches(spans[at], heights, color, rows[at])
+      }
+    )
+  }
+
+  marks
+}
+
+fn band_to_the_top(span: Span, heights: Axis, color: Color) -> Html {
+  bottom = heights.pixel(F64(span.bottom))
+  middle = (bottom + heights.pixel(F64(span.top))) / 2.0
+  """
+    {deposits(span, heights, color)}
+    <line x1="84" x2="870" y1="{bottom}" y2="{bottom}" stroke="#33302b" stroke-width="1.5"/>
+    {bar(314.0, 4.0, span, heights, color)}
+    {band_label(span, 326.0, middle - 21.0)}
     """
-      {bar(center - bore_radius, deposit_width, span, heights, color)}
-      {bar(center + bore_radius - deposit_width, deposit_width, span, heights, color)}
-      <line x1="84" x2="870" y1="{bottom}" y2="{bottom}" stroke="#33302b" stroke-width="1.5"/>
-      {bar(314.0, 4.0, span, heights, color)}
-      <text y="{middle - 21.0}" stroke="#fff" stroke-width="5" paint-order="stroke">
-        <tspan x="326" font-weight="bold">Creosote forms</tspan>
-        <tspan x="326" dy="15">{meters(span.bottom)} to {meters(span.top)}</tspan>
-      </text>
-      """
-  })
+}
+
+// This band may be thin, and may end anywhere, so it has a line at each end and one to its label.
+fn band_among_stretches(span: Span, heights: Axis, color: Color, row: F64) -> Html {
+  (bottom, top) = (heights.pixel(F64(span.bottom)), heights.pixel(F64(span.top)))
+  shown = thick_enough(span, heights)
+  """
+    {deposits(shown, heights, color)}
+    {band_end(bottom)}
+    {band_end(top)}
+    {bar(314.0, 4.0, shown, heights, color)}
+    <polyline points="318,{row.clamp(top, bottom)} 335,{row}" stroke="#33302b"/>
+    {band_label(span, 338.0, row - 3.0)}
+    """
+}
+
+// The line skips the bands' labels. On the chart it's dotted, so that it can't hide the wall's
+// line.
+fn band_end(y: F64) -> Html {
+  """
+    <line x1="84" x2="318" y1="{y}" y2="{y}" stroke="#33302b" stroke-width="1.5"/>
+    <line x1="470" x2="870" y1="{y}" y2="{y}" stroke="#33302b" stroke-dasharray="1 4"/>
+    """
+}
+
+// Returns the span, grown within the flue if it would be too thin to see.
+fn thick_enough(span: Span, heights: Axis) -> Span {
+  require 0 <= span.bottom < span.top <= heights.high
+
+  size = span.top - span.bottom
+  shown = max(size, heights.high.ceil_div(thinnest_bands_per_flue))
+  bottom = (span.bottom - (shown - size) / 2).clamp(0, heights.high - shown)
+  Span { bottom, top: bottom + shown }
+}
+
+fn deposits(span: Span, heights: Axis, color: Color) -> Html {
+  """
+    {bar(center - bore_radius, deposit_width, span, heights, color)}
+    {bar(center + bore_radius - deposit_width, deposit_width, span, heights, color)}
+    """
+}
+
+fn band_label(span: Span, x: F64, y: F64) -> Html {
+  """
+    <text y="{y}" stroke="#fff" stroke-width="5" paint-order="stroke">
+      <tspan x="{x}" font-weight="bold">Creosote forms</tspan>
+      <tspan x="{x}" dy="15">{report.describe_span(span)}</tspan>
+    </text>
+    """
 }
 
 fn bar(x: F64, width: F64, span: Span, heights: Axis, color: Color) -> Html {

@@ -18,6 +18,14 @@ fn is_at(pixel: F64, millimeters: Int, section: Section) -> Bool {
   drawn.is_at(pixel, millimeters, section.flue.height)
 }
 
+// Returns the heights that each run of wet cells is between, without looking at the bands.
+fn wet_spans(section: Section) -> List<Span> {
+  section.cells
+    .chunks_by(cell => cell.wall < section.dew_point)
+    .filter(run => run[0].wall < section.dew_point)
+    .map(run => Span { bottom: run[0].span.bottom, top: run[run.size - 1].span.top })
+}
+
 // Returns the heights that the wet cells run between, without looking at the bands.
 fn wet_span(section: Section) -> Span? {
   wet = section.cells.filter(cell => cell.wall < section.dew_point)
@@ -32,8 +40,8 @@ test "the headline gives the answer" {
   expect draw(Section(insulated_flue, winter, 100)).contains(">No condensation")
 }
 
-test "the headline and the title agree with the cells" (sample: Sample) {
-  section = sample.house().section()
+test "the headline and the title agree with the cells" (stretched: Stretched) {
+  section = each(stretched.sample.house().section(), stretched.section())
   svg = draw(section)
   expected = match wet_span(section) {
     none => "No condensation: the wall stays at or above the dew point"
@@ -70,10 +78,11 @@ test "each height's label and line are at that height" (sample: Sample) {
   }
 }
 
-test "the stripes fill the flue, and each cell has its wall's color" (sample: Sample) {
-  section = sample.house().section()
+test "the stripes fill the flue, and each cell has its wall's color" (stretched: Stretched) {
+  section = each(stretched.sample.house().section(), stretched.section())
   shown = bars(draw(section), "cells")
-  scale = Scale.spanning(section.top_cell().wall, section.dew_point, section.cells[0].wall)
+  walls = section.cells.map(cell => cell.wall).sorted()
+  scale = Scale.spanning(walls[0], section.dew_point, walls[walls.size - 1])
   var at = 0
   expect is_at(shown[0].bottom, 0, section)
   for cell in section.cells {
@@ -311,4 +320,62 @@ test "each stretch's air is colored between its heights, and leads to its label"
 
     bottom = stretch.top
   }
+}
+
+fn expect_marked_bands(section: Section) {
+  svg = draw(section)
+  marks = group(svg, "bands")
+  wet = wet_spans(section)
+  (shown, lines) = (bars(svg, "bands"), elements(marks, "line"))
+  expect shown.size == 3 * wet.size and lines.size == 4 * wet.size
+  for at, span in wet {
+    expect elements(marks, "tspan")[2 * at + 1].text
+      == "{in_meters(span.bottom)} to {in_meters(span.top)}"
+    ends = lines[4 * at..4 * at + 4]
+    for i, height in [span.bottom, span.bottom, span.top, span.top] {
+      expect ["y1", "y2"].all(end => is_at(ends[i].number(end), height, section))
+    }
+
+    // The deposits cover the band, and only reach past it as far as it takes to be seen.
+    (bottom, top) = (ends[0].number("y1"), ends[2].number("y1"))
+    millimeter = 500.0 / F64(section.flue.height)
+    for mark in shown[3 * at..3 * at + 3] {
+      expect 140.0 <= mark.top <= top and bottom - 0.001 < mark.bottom < 640.001
+      expect 4.98 < mark.bottom - mark.top < max(bottom - top, 5.0 + millimeter) + 0.02
+    }
+
+    leader = elements(marks, "polyline")[at].points()
+    expect top <= leader[0].1 <= bottom
+    expect leader[1].1 == elements(marks, "text")[at].number("y") + 3.0
+  }
+}
+
+test "in stretches, every band is marked at both ends, labeled and visible" (stretched: Stretched) {
+  section = stretched.section()
+  if not section.flue.lower.is_empty() { expect_marked_bands(section) }
+  expect_clear_labels(section)
+}
+
+// Bare steel outside is wet even with hot gas, and lagged steel is dry.
+test "nine thin stretches, with four thin bands, have room anywhere in the tallest flue" {
+  first = each(1, 50_000, 99_992)
+  (diameter, insulation) = (each(400, Int.max_value()), each(2000, Int.max_value()))
+  lower = List.filled_by(8, i => {
+    samples.stretch(first + i, 400, :steel, if i % 2 == 1 { 0 } else { insulation }, :outside)
+  })
+
+  flue = Flue { height: 100_000, diameter, liner: :flexible, insulation: 0, lower }
+  section = Section(flue, section.Conditions { ..hot_fire, burn_rate: 20 }, 1)
+  expect section.bands.size >= 4
+  expect_marked_bands(section)
+  expect_clear_labels(section)
+}
+
+test "the labels of nine bands have room, wherever they crowd" {
+  first = each(0, 50_000, 99_983)
+  heights = Axis { low: 0, high: 100_000, start: flue_bottom, end: flue_top }
+  spans = List.filled_by(9, i => Span { bottom: first + 2 * i, top: first + 2 * i + 1 })
+  rows = heights.label_rows(spans, band_label_height)
+  expect rows[0] + 15.0 < flue_bottom and rows[8] - 16.0 > flue_top
+  for i in 1..9 { expect rows[i - 1] - rows[i] > 30.0 }
 }

@@ -29,20 +29,23 @@ pub fn margin(section: Section) -> F64 {
   page_padding + (F64(longest) * letter_width).ceil() + 2.0 * padding + lean_width
 }
 
+// This overlaps the page by a pixel, so that no seam shows.
+pub fn paper(width: F64) -> Html {
+  if width == 0.0 { return "" }
+  """
+    <rect x="{-width}" width="{width + 1.0}" height="780" fill="#fff"/>
+    """
+}
+
 pub fn draw(section: Section, heights: Axis) -> Html {
   if section.flue.lower.is_empty() { return "" }
 
-  width = margin(section)
+  left = page_padding - margin(section)
   rows = heights.label_rows(section.passages.map(passage => passage.span), label_height)
   var panels = List<Html>()
-  for at, passage in section.passages {
-    panels.push(panel(passage, heights, page_padding - width, rows[at]))
-  }
+  for at, passage in section.passages { panels.push(panel(passage, heights, left, rows[at])) }
 
-  """
-    <rect x="{-width}" width="{width + 1.0}" height="780" fill="#fff"/>
-    <g id="stretches">{panels}</g>
-    """
+  "<g id=\"stretches\">{panels}</g>"
 }
 
 fn label(passage: Passage) -> [Text; 3] {
