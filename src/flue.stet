@@ -3,7 +3,7 @@
 // The wall is a set of rings: the liner, the insulation around it, and then any brick. Heat passes
 // through them in a steady state, with surface coefficients in the manner of EN 13384-1.
 import math { pi }
-import ./cells { Millimeters }
+import ./cells { Meters, Millimeters }
 import ./combustion { Flow }
 import ./curves { Share }
 import ./temperature { Celsius }
@@ -25,6 +25,8 @@ pub table Liner | title: Str                | material: Material | thickness_mm:
   unlined       | "unlined brick"           | :brick             | 100.0             | 0.0
 }
 
+pub type Height = Meters where 0 < it <= 100, "has to be above 0 m and at most 100 m"
+
 // The inside of the liner, in mm. A smaller number is likely in inches.
 pub type Diameter = Int where it >= 50, "has to be at least 50 mm"
 
@@ -32,7 +34,7 @@ pub type Diameter = Int where it >= 50, "has to be at least 50 mm"
 pub type Insulation = Int where it >= 0, "can't be less than 0 mm"
 
 // In °C. A larger number is likely in °F.
-pub type RoomTemperature = Celsius where it <= 50, "can't be above 50 °C"
+pub type RoomTemperature = Celsius where it <= 50
 
 pub type Air = outside | indoors(RoomTemperature)
 

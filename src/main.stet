@@ -3,13 +3,14 @@ import cli
 import io
 import system { Disk }
 import unix { Stderr }
-import ./cells { Meters, Millimeters }
+import ./cells { Millimeters }
 import ./combustion { BurnRate, Moisture }
 import ./curves
-import ./flue { Diameter, Flue, Insulation, Liner }
+import ./flue { Diameter, Flue, Height, Insulation, Liner }
 import ./picture
 import ./report
 import ./section { Conditions, Section }
+import ./stretch_option
 import ./temperature { Celsius }
 
 // Every answer comes from a section, and none is made of sizes that are likely a slip in units.
@@ -17,14 +18,28 @@ claim before Section.new(flue, conditions, _) {
   flue.diameter >= 50 and 0 < flue.height <= 100_000 and 1 <= conditions.moisture < 100
 }
 
-type Height = Meters where 0 < it <= 100, "has to be above 0 m and at most 100 m"
+claim before Section.new(flue, conditions, _) {
+  flue.lower.size <= 8 and every i, stretch in flue.lower {
+    stretch.diameter >= 50
+      and (if i == 0 { 0 } else { flue.lower[i - 1].top }) < stretch.top < flue.height
+      and if stretch.air is :indoors(room) { conditions.outside <= room <= 50 }
+  }
+}
 
 // Shows where creosote will form in a flue.
+//
+// For a flue that changes on the way up, give --stretch up to eight times, from the stove up:
+//   --stretch 1.5,150,steel,0,20 --stretch 5.5,225,clay,0,outside
+// A stretch runs from the one before it, or the stove, to TOP meters. BORE, LINER and INSULATION
+// are like --diameter, --liner and --insulation. AIR is the word outside, or an indoor temperature
+// from --outside to 50 °C. The rest of the flue, up to --height, stands outside, and is built as
+// --diameter, --liner and --insulation say.
 data Options {
   height: Height,           // from the stove to the top, in meters
   diameter: Diameter,       // inside the liner
   liner: Liner,             // what the flue is made of
   insulation: Insulation,   // mineral wool around the liner, or 0 for none
+  stretch: List<Text>,      // a part of the flue with its own build and air
   outside: Celsius,         // the outside air, in °C
   gas: Celsius,             // the gas as it leaves the stove, in °C
   moisture: Moisture,       // the water in the wood, as a share of its wet weight
@@ -38,6 +53,7 @@ Options is cli.Cli {
   diameter as "--diameter MM",
   liner as "--liner",
   insulation as "--insulation MM",
+  stretch as "--stretch TOP,BORE,LINER,INSULATION,AIR",
   outside as "--outside C",
   gas as "--gas C",
   moisture as "--moisture PERCENT",
@@ -46,10 +62,28 @@ Options is cli.Cli {
   out as "-o --out"
 }
 
-fn Options.section(self) -> Section {
+fn Options.flue(self) -> Flue {
+  // Every option is used as it was given, and only a --stretch can be refused.
+  claim if succeeds {
+    result.height == @height.units
+      and result.diameter == @diameter
+      and result.liner == @liner
+      and result.insulation == @insulation
+      and result.lower.size == @stretch.size
+  }
+
+  claim if @stretch.size == 0 { succeeds }
+
+  height = @height.units
+  lower = stretch_option.read_all(@stretch, height, @outside)
+  Flue { height, diameter: @diameter, liner: @liner, insulation: @insulation, lower }
+}
+
+fn Options.section(self, flue: Flue) -> Section {
+  require flue.has_no_air_below(@outside)
+
   // Every option is used as it was given.
-  claim result.flue.height == @height.units and result.flue.diameter == @diameter
-  claim result.flue.liner == @liner and result.flue.insulation == @insulation
+  claim result.flue == flue
   claim result.conditions.outside == @outside and result.conditions.stove_gas == @gas
   claim result.conditions.moisture == @moisture and result.conditions.burn_rate == @burn_rate
   claim result.cell_height == @cell
@@ -57,7 +91,7 @@ fn Options.section(self) -> Section {
   claim never panics except [curves.library_is_wrong]
 
   Section(
-    Flue { height: @height.units, diameter: @diameter, liner: @liner, insulation: @insulation },
+    flue,
     Conditions { outside: @outside, stove_gas: @gas, moisture: @moisture, burn_rate: @burn_rate },
     @cell,
   )
@@ -65,24 +99,31 @@ fn Options.section(self) -> Section {
 
 fn main() -> u8 {
   // The options that were read are the ones that are answered, once, and that sets the exit code.
-  claim before answer(given) {
-    any cli.read<Options> returned accepted { accepted == given }
+  claim before answer(given, flue) {
+    (any cli.read<Options> returned accepted { accepted == given })
+      and Options.flue(given) returned flue
   }
 
-  claim after cli.read<Options> returned _ { answer returned result }
+  claim after cli.read<Options> returned _ { Options.flue failed _ or answer returned result }
   claim answer.calls.size <= 1
   claim never panics except [curves.library_is_wrong]
 
   options = cli.read<Options>("flue") catch e { return cli.report(e) }
-  answer(options)
+  flue = options.flue() catch e {
+    return cli.report(cli.invalid("flue", system.unquoted_line(e.reason)))
+  }
+
+  answer(options, flue)
 }
 
 // Saves the picture, prints the summary and returns the exit code.
-fn answer(options: Options) -> u8 {
+fn answer(options: Options, flue: Flue) -> u8 {
+  require flue.has_no_air_below(options.outside)
+
   // The picture and the words are of the same section, and the words only follow a saved picture.
-  claim before save_picture(_, svg) { svg == picture.draw(options.section()) }
+  claim before save_picture(_, svg) { svg == picture.draw(options.section(flue)) }
   claim before print_words(_, words) {
-    save_picture returned _ and words == report.summary(options.section())
+    save_picture returned _ and words == report.summary(options.section(flue))
   }
 
   claim if result == 0 { print_words returned _ }
@@ -92,7 +133,7 @@ fn answer(options: Options) -> u8 {
   // Accepted options get an answer, unless it can't be saved or printed.
   claim result == 0 or save_picture failed _ or print_words failed _
 
-  section = options.section()
+  section = options.section(flue)
   out: Path = options.out?.path() else "flue.svg"
   free_stream = save_picture(out, picture.draw(section)) catch e {
     return io.report(1, "flue: couldn't save the picture: {e}")

@@ -41,6 +41,17 @@ flue --height 100 --cell 1 > printed
 expect_text printed 'Wet band: 1.606 m to 100 m'
 test "$(wc -c < flue.svg)" -lt 200000
 
+# So do they in nine stretches, with a band a millimeter thick in every other one.
+flue --height 100 --cell 1 --gas 250 --burn-rate 20 --insulation 200 \
+  --stretch 1,400,steel,200,20 --stretch 1.001,400,steel,0,outside \
+  --stretch 2,400,steel,200,20 --stretch 2.001,400,steel,0,outside \
+  --stretch 50,400,steel,200,20 --stretch 50.001,400,steel,0,outside \
+  --stretch 99,400,steel,200,20 --stretch 99.001,400,steel,0,outside > printed
+test "$(grep -c 'Wet band' printed)" -eq 4
+expect_text printed 'Wet band: 50 m to 50.001 m'
+expect_text flue.svg '>50 m to 50.001 m<'
+test "$(wc -c < flue.svg)" -lt 200000
+
 # An answer that can't be printed is an error.
 if [ -c /dev/full ]; then
   code=0
@@ -55,3 +66,4 @@ fi
 
 "$PROGRAM" --help > printed
 expect_text printed usage
+expect_text printed 'give --stretch up to eight times'
