@@ -44,8 +44,8 @@ pub fn draw(section: Section) -> Text {
     <title>{headline(section)}</title>
     {patterns}
     <rect width="900" height="780" fill="#fff"/>{surroundings.paper(margin)}
-    {heading(section, left + 30.0)}{surroundings.draw(section, heights)}
-    {height_labels(heights)}
+    {heading(section, left + 30.0)}
+    {height_labels(heights)}{surroundings.draw(section, heights)}
     {stove}
     <g id="rings">{walls}</g>
     <g id="cells" shape-rendering="crispEdges">{stripes(section, scale, heights)}</g>

@@ -1,6 +1,6 @@
 import ./combustion { BurnRate }
 import ./drawn { elements, group }
-import ./flue { Air, Flue }
+import ./flue { Flue }
 import ./samples { Sample, Stretched, clay_flue, hot_fire, insulated_flue, twice_wet_flue, winter }
 import ./temperature { Celsius }
 
@@ -309,13 +309,15 @@ test "each stretch's air is colored between its heights, and leads to its label"
   var bottom = 0
   for at, stretch in section.flue.stretches() {
     corners = panels[at].points()
-    expect panels[at].has("fill", if stretch.air is :outside { "#f0f6fb" } else { "#fbe6c2" })
-    expect corners[..2].all(((_, y)) => is_at(y, bottom, section))
-    expect corners[6..].all(((_, y)) => is_at(y, stretch.top, section))
+    air = bars(svg, "stretches")[at]
+    expect air.fill == if stretch.air is :outside { "#f0f6fb" } else { "#fbe6c2" }
+    expect panels[at].has("fill", air.fill)
+    expect [air.bottom, corners[0].1].all(y => is_at(y, bottom, section))
+    expect [air.top, corners[5].1].all(y => is_at(y, stretch.top, section))
     expect lines[3 * at].text.starts_with("{in_meters(bottom)} to {in_meters(stretch.top)}, ")
     for line in lines[3 * at..3 * at + 3] {
-      expect corners[3].0 < line.left and line.right < corners[2].0
-      expect corners[4].1 < line.top and line.bottom < corners[3].1
+      expect corners[2].0 < line.left and line.right < corners[1].0
+      expect corners[3].1 < line.top and line.bottom < corners[2].1
     }
 
     bottom = stretch.top

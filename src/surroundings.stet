@@ -6,10 +6,13 @@ import ./passages { Passage }
 import ./report
 import ./section { Section }
 
-// The layout, in pixels. A panel runs from behind the flue to the page's old edge, at 0, and then
-// leans up or down to meet its label. Nine labels fit in the flue's height.
+// The layout, in pixels. A stretch's air is a panel behind the flue. It goes on left of the
+// heights' labels, and leans up or down to meet its own label. Nine of those fit in the flue's
+// height.
+const panel_left = 84.0
 const panel_right = 310.0
-const lean_width = 50.0
+const lean_right = 24.0
+const label_right = -30.0
 const label_height = 54.0
 const padding = 10.0
 const page_padding = 20.0
@@ -26,7 +29,7 @@ pub fn margin(section: Section) -> F64 {
     for line in label(passage) { longest = max(longest, line.char_count()) }
   }
 
-  page_padding + (F64(longest) * letter_width).ceil() + 2.0 * padding + lean_width
+  page_padding + (F64(longest) * letter_width).ceil() + 2.0 * padding - label_right
 }
 
 // This overlaps the page by a pixel, so that no seam shows.
@@ -64,12 +67,14 @@ table fill_of(air: Air) -> Literal {
 fn panel(passage: Passage, heights: Axis, left: F64, row: F64) -> Html {
   (bottom, top) = (heights.pixel(F64(passage.span.bottom)), heights.pixel(F64(passage.span.top)))
   (low, high) = (row + label_height / 2.0 - 2.0, row - label_height / 2.0 + 2.0)
-  outline = "{panel_right},{bottom} 0,{bottom} {-lean_width},{low} {left},{low} "
-    + "{left},{high} {-lean_width},{high} 0,{top} {panel_right},{top}"
+  outline = "{lean_right},{bottom} {label_right},{low} {left},{low} "
+    + "{left},{high} {label_right},{high} {lean_right},{top}"
+  fill = fill_of(passage.stretch.air)
   [place, liner, insulation] = label(passage)
   """
-    <polygon points="{outline}" fill="{fill_of(passage.stretch.air)}" stroke="#b5afa3"
-      stroke-linejoin="round"/>
+    <rect x="{panel_left}" y="{top}" width="{panel_right - panel_left}"
+      height="{(bottom - top).round_to(2)}" fill="{fill}" stroke="#b5afa3"/>
+    <polygon points="{outline}" fill="{fill}" stroke="#b5afa3" stroke-linejoin="round"/>
     <text x="{left + padding}" y="{row - 11.0}" font-weight="bold">{place}</text>
     <text x="{left + padding}" y="{row + 4.0}">{liner}</text>
     <text x="{left + padding}" y="{row + 19.0}">{insulation}</text>
