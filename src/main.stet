@@ -70,6 +70,7 @@ fn Options.flue(self) -> Flue {
       and result.liner == @liner
       and result.insulation == @insulation
       and result.lower.size == @stretch.size
+      and result.has_no_air_below(@outside)
   }
 
   claim if @stretch.size == 0 { succeeds }

@@ -24,37 +24,41 @@ pub fn summary(section: Section) -> Text {
   text + verdict(section)
 }
 
-// Says where the wall is wet. The claims go by the cells alone, and not by the bands.
+// Says where the wall is wet. The claims go by the cells alone, but for the bands among stretches.
 fn verdict(section: Section) -> Text {
   claim if every cell in section.cells { not (cell.wall < section.dew_point) } {
     result == "Condensation onset: none\n"
   }
 
   claim every i, cell in section.cells {
-    if section.is_lowest_wet(i) and section.flue.lower.size == 0 {
+    if section.is_lowest_wet(i) {
       result
         == "Condensation onset: {meters(cell.span.bottom)} (cell {i + 1} of {section.cells.size})\n"
-          + "Wet band: {meters(cell.span.bottom)} to {meters(section.flue.height)}\n"
+          + if section.flue.lower.size == 0 {
+            "Wet band: {meters(cell.span.bottom)} to {meters(section.flue.height)}\n"
+          } else {
+            band_lines(section)
+          }
     }
   }
 
-  proof is_wet_from_onset_up(section)
+  proof if section.flue.lower.size == 0 { is_wet_from_onset_up(section) }
   onset = section.onset() else return "Condensation onset: none\n"
   bottom = section.cells[onset].span.bottom
-  var text = "Condensation onset: {meters(bottom)} (cell {onset + 1} of {section.cells.size})\n"
-  spec onset_line = text
-  for at, band in section.bands {
-    invariant if at == 0 {
-      text == onset_line
-    } else {
-      text == onset_line + "Wet band: {meters(bottom)} to {meters(section.flue.height)}\n"
-    }
+  "Condensation onset: {meters(bottom)} (cell {onset + 1} of {section.cells.size})\n"
+    + band_lines(section)
+}
 
-    span = section.span_of(band)
-    text += "Wet band: {meters(span.bottom)} to {meters(span.top)}\n"
-  }
+fn band_lines(section: Section) -> Text {
+  claim result
+    == section.bands
+      .map(band => {
+        (first, last) = (section.cells[band.first], section.cells[band.last])
+        "Wet band: {meters(first.span.bottom)} to {meters(last.span.top)}\n"
+      })
+      .join("")
 
-  text
+  section.bands.map(band => "Wet band: {describe_span(section.span_of(band))}\n").join("")
 }
 
 pub fn describe(flue: Flue) -> Text {

@@ -4,7 +4,7 @@ import ./cells { Millimeters, Span }
 import ./combustion { BurnRate, DewPoint, Moisture }
 import ./curves
 import ./flue { Flue }
-import ./passages { Passage }
+import ./passages { Passage, is_route, wall_follows_gas }
 import ./temperature { Celsius, to_float }
 
 // Gas that began colder than the outside air would have to warm up as it rose.
@@ -32,6 +32,9 @@ pub type Section {
   claim cells.covers(@cells.map(cell => cell.span), @flue.height, @cell_height)
   claim cells.are_stacked(@cells.map(cell => cell.span))
   claim only_cools(@cells, to_float(@conditions.stove_gas), to_float(@conditions.outside))
+  claim @passages.size == @flue.lower.size + 1
+  claim every passage in @passages { shows_coldest_wall(@cells, passage) }
+  claim every cell in @cells { is_no_colder_than_its_stretches(cell, @passages) }
   claim if @flue.lower.size == 0 { walls_only_cool(@cells) }
   claim every band in @bands { bands.is_maximal_run(band, wet_flags(@cells, @dew_point)) }
   claim bands.are_sorted_and_disjoint(@bands)
@@ -50,6 +53,22 @@ spec fn only_cools(cells_up: [Cell], stove_gas: F64, outside: F64) -> Bool {
     }
 }
 
+// Says that the cell that holds the top of a stretch has a wall at least as cold as the stretch's.
+spec fn shows_coldest_wall(cells_up: [Cell], passage: Passage) -> Bool {
+  any cell in cells_up {
+    cell.span.bottom < passage.span.top <= cell.span.top and cell.wall <= passage.coldest_wall()
+  }
+}
+
+// A stretch that only touches the cell's edge doesn't count.
+spec fn is_no_colder_than_its_stretches(cell: Cell, route: [Passage]) -> Bool {
+  any passage in route {
+    passage.span.bottom < cell.span.top
+      and cell.span.bottom < passage.span.top
+      and passage.coldest_wall() <= cell.wall
+  }
+}
+
 spec fn walls_only_cool(cells_up: [Cell]) -> Bool {
   every j in 0..cells_up.size {
     every i in 0..j { cells_up[j].wall <= cells_up[i].wall }
@@ -61,11 +80,12 @@ pub fn Section.new(flue: Flue, conditions: Conditions, cell_height: Millimeters)
   require flue.has_no_air_below(conditions.outside)
   claim result.flue == flue and result.conditions == conditions
   claim result.cell_height == cell_height
+  claim identical(result.passages, route_for(flue, conditions))
   claim never panics except [curves.library_is_wrong]
 
   gas = combustion.burn(conditions.moisture, conditions.burn_rate)
-  route = passages.follow(flue, gas.flow, conditions.stove_gas, conditions.outside)
-  cooled = cool(cells.split(flue.height, cell_height), route)
+  route = route_for(flue, conditions)
+  cooled = cool(cells.split(flue.height, cell_height), route, conditions)
   wet = cooled.map(cell => cell.wall < gas.dew_point)
   Section {
     flue,
@@ -75,6 +95,36 @@ pub fn Section.new(flue: Flue, conditions: Conditions, cell_height: Millimeters)
     passages: route,
     cells: cooled,
     bands: bands.find(wet),
+  }
+}
+
+fn route_for(flue: Flue, conditions: Conditions) -> List<Passage> {
+  require flue.has_no_air_below(conditions.outside)
+
+  flow = combustion.burn(conditions.moisture, conditions.burn_rate).flow
+  passages.follow(flue, flow, conditions.stove_gas, conditions.outside)
+}
+
+pub proof fn cell_height_changes_no_coldest_wall(
+  flue: Flue,
+  conditions: Conditions,
+  one: Millimeters,
+  other: Millimeters,
+) {
+  require flue.has_no_air_below(conditions.outside)
+  claim if Section.new(flue, conditions, one) returns a
+      and Section.new(flue, conditions, other) returns b {
+    a.coldest_wall() == b.coldest_wall()
+  }
+}
+
+pub proof fn no_wet_stretch_is_hidden(section: Section) {
+  claim every passage in section.passages {
+    if passage.coldest_wall() < section.dew_point {
+      any i, cell in section.cells {
+        cell.span.bottom < passage.span.top <= cell.span.top and bands.is_marked(section.bands, i)
+      }
+    }
   }
 }
 
@@ -129,6 +179,8 @@ pub fn Section.top_cell(self) -> Cell { @cells[@cells.size - 1] }
 pub fn Section.coldest_wall(self) -> F64 {
   claim any cell in @cells { cell.wall == result }
   claim every cell in @cells { result <= cell.wall }
+  claim any passage in @passages { passage.coldest_wall() == result }
+  claim every passage in @passages { result <= passage.coldest_wall() }
 
   var coldest = @cells[0].wall
   for cell in @cells { coldest = min(coldest, cell.wall) }
@@ -144,13 +196,45 @@ pub fn Section.hottest_wall(self) -> F64 {
   hottest
 }
 
-fn cool(spans: [Span], route: [Passage]) -> List<Cell> {
+fn cool(spans: [Span], route: [Passage], conditions: Conditions) -> List<Cell> {
+  spec stove_gas = to_float(conditions.stove_gas)
+  spec outside = to_float(conditions.outside)
+  proved require spans.size >= 1 and spans[0].bottom == 0
+  proved require every span in spans { 0 <= span.bottom < span.top <= spans[spans.size - 1].top }
+  proved require every i in 1..spans.size { spans[i - 1].top == spans[i].bottom }
+  proved require is_route(route, spans[spans.size - 1].top, stove_gas, outside)
   claim result.map(cell => cell.span) == spans
+  claim only_cools(result, stove_gas, outside)
+  claim every passage in route { shows_coldest_wall(result, passage) }
+  claim every cell in result { is_no_colder_than_its_stretches(cell, route) }
+  claim if route.size == 1 { walls_only_cool(result) }
   claim never panics except [curves.library_is_wrong]
 
-  var cooled = List<Cell>(), gas = route[0].entering
-  for span in spans {
+  var cooled = List<Cell>(), gas = to_float(conditions.stove_gas)
+  for at, span in spans {
+    invariant outside <= gas <= stove_gas
+    invariant only_cools(cooled, stove_gas, outside)
+    invariant at == 0 or identical(gas, cooled[at - 1].gas)
+    invariant every passage in route {
+      if at > 0 and passage.span.top <= spans[at - 1].top {
+        shows_coldest_wall(cooled, passage)
+      } else {
+        passage.leaving <= gas
+      }
+    }
+
+    invariant every cell in cooled { is_no_colder_than_its_stretches(cell, route) }
+    invariant if route.size == 1 and at > 0 {
+      route[0].leaving <= gas and identical(cooled[at - 1].wall, route[0].wall_beside(gas))
+    }
+
+    invariant if route.size == 1 { walls_only_cool(cooled) }
+
     cell = cool_cell(span, route, gas)
+    prove if route.size == 1 and at > 0 { cell.wall <= cooled[at - 1].wall } by {
+      wall_follows_gas(route[0], cell.gas, gas)
+    }
+
     gas = cell.gas
     cooled.push(cell)
   }
@@ -159,16 +243,55 @@ fn cool(spans: [Span], route: [Passage]) -> List<Cell> {
 }
 
 fn cool_cell(span: Span, route: [Passage], gas_below: F64) -> Cell {
+  proved require passages.are_joined(route)
+  proved require 0 <= span.bottom < span.top <= route[route.size - 1].span.top
+  proved require every passage in route {
+    if span.bottom < passage.span.top { passage.leaving <= gas_below }
+  }
+
+  claim result.span == span and result.wall <= result.gas <= gas_below
+  claim any passage in route { passage.floor <= result.wall }
+  claim every passage in route {
+    if span.top <= passage.span.top { passage.leaving <= result.gas }
+  }
+
+  claim every passage in route {
+    if span.bottom < passage.span.top <= span.top { result.wall <= passage.coldest_wall() }
+  }
+
+  claim is_no_colder_than_its_stretches(result, route)
+  claim if route.size == 1 { identical(result.wall, route[0].wall_beside(result.gas)) }
+  claim never panics except [curves.library_is_wrong]
+
   var at = 0
-  while route[at].span.top < span.top { at += 1 }
+  while route[at].span.top < span.top {
+    invariant 0 <= at < route.size and route[at].span.bottom < span.top
+    decreases route.size - at
+
+    at += 1
+  }
 
   // Rounding on the curve mustn't make the gas warmer than in the cell below.
   gas = min(route[at].gas_at(span.top), gas_below)
   var wall = route[at].wall_beside(gas)
+  proof wall_follows_gas(route[at], route[at].leaving, gas)
+  prove if span.top == route[at].span.top { wall <= route[at].coldest_wall() } by {
+    wall_follows_gas(route[at], gas, route[at].leaving)
+  }
 
   // A stretch that ends inside the cell may be colder than the one at its top.
-  for passage in route[..at] {
-    if passage.span.top > span.bottom { wall = min(wall, passage.coldest_wall()) }
+  for below in 0..at {
+    invariant wall <= route[at].wall_beside(gas)
+    invariant below > 0 or identical(wall, route[at].wall_beside(gas))
+    invariant any i in 0..=at {
+      route[i].span.top > span.bottom and route[i].coldest_wall() <= wall
+    }
+
+    invariant every i in 0..below {
+      if route[i].span.top > span.bottom { wall <= route[i].coldest_wall() }
+    }
+
+    if route[below].span.top > span.bottom { wall = min(wall, route[below].coldest_wall()) }
   }
 
   Cell { span, gas, wall }

@@ -15,14 +15,27 @@ Values is cli.Cli {
   top as "TOP", bore as "BORE", liner as "LINER", insulation as "INSULATION", air as "AIR"
 }
 
+spec fn fit(lower: [Stretch], height: Int, outside: Celsius) -> Bool {
+  lower.size <= max_lower_stretches
+    and (every i in 1..lower.size { lower[i - 1].top < lower[i].top })
+    and every stretch in lower {
+      stretch.top < height and stretch.air.temperature(outside) >= outside
+    }
+}
+
 // Returns the stretches below the top of a flue that's `height` millimeters high.
 pub fn read_all(texts: [Text], height: Int, outside: Celsius) -> List<Stretch> {
+  claim if succeeds { result.size == texts.size and fit(result, height, outside) }
+  claim if texts.size == 0 { succeeds }
+
   if texts.size > max_lower_stretches {
     fail Refusal { reason: "--stretch can't be given more than {max_lower_stretches} times" }
   }
 
   var lower = List<Stretch>()
   for at, text in texts {
+    invariant lower.size == at and fit(lower, height, outside)
+
     stretch = read_one(text, lower.last()?.top else 0, height, outside) catch e {
       fail Refusal { reason: "--stretch number {at + 1}: {e.reason}" }
     }
@@ -34,6 +47,10 @@ pub fn read_all(texts: [Text], height: Int, outside: Celsius) -> List<Stretch> {
 }
 
 fn read_one(text: Str, bottom: Int, height: Int, outside: Celsius) -> Stretch {
+  claim if succeeds {
+    bottom < result.top < height and result.air.temperature(outside) >= outside
+  }
+
   words = text.split(',').list()
   if words.size != 5 {
     fail Refusal { reason: "needs five values, TOP,BORE,LINER,INSULATION,AIR" }

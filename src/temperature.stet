@@ -9,3 +9,8 @@ pub fn to_float(celsius: Celsius) -> F64 {
 
   F64(celsius.units) / 10.0
 }
+
+pub proof fn to_float_keeps_order(colder: Celsius, warmer: Celsius) {
+  require colder <= warmer
+  claim to_float(colder) <= to_float(warmer)
+}
