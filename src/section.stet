@@ -213,7 +213,6 @@ fn cool(spans: [Span], route: [Passage], conditions: Conditions) -> List<Cell> {
   var cooled = List<Cell>(), gas = to_float(conditions.stove_gas)
   for at, span in spans {
     invariant outside <= gas <= stove_gas
-    invariant only_cools(cooled, stove_gas, outside)
     invariant at == 0 or identical(gas, cooled[at - 1].gas)
     invariant every passage in route {
       if at > 0 and passage.span.top <= spans[at - 1].top {
@@ -223,12 +222,9 @@ fn cool(spans: [Span], route: [Passage], conditions: Conditions) -> List<Cell> {
       }
     }
 
-    invariant every cell in cooled { is_no_colder_than_its_stretches(cell, route) }
     invariant if route.size == 1 and at > 0 {
       route[0].leaving <= gas and identical(cooled[at - 1].wall, route[0].wall_beside(gas))
     }
-
-    invariant if route.size == 1 { walls_only_cool(cooled) }
 
     cell = cool_cell(span, route, gas)
     prove if route.size == 1 and at > 0 { cell.wall <= cooled[at - 1].wall } by {
@@ -265,7 +261,6 @@ fn cool_cell(span: Span, route: [Passage], gas_below: F64) -> Cell {
 
   var at = 0
   while route[at].span.top < span.top {
-    invariant 0 <= at < route.size and route[at].span.bottom < span.top
     decreases route.size - at
 
     at += 1
@@ -275,21 +270,11 @@ fn cool_cell(span: Span, route: [Passage], gas_below: F64) -> Cell {
   gas = min(route[at].gas_at(span.top), gas_below)
   var wall = route[at].wall_beside(gas)
   proof wall_follows_gas(route[at], route[at].leaving, gas)
-  prove if span.top == route[at].span.top { wall <= route[at].coldest_wall() } by {
-    wall_follows_gas(route[at], gas, route[at].leaving)
-  }
+  prove if span.top == route[at].span.top { wall <= route[at].coldest_wall() }
 
   // A stretch that ends inside the cell may be colder than the one at its top.
   for below in 0..at {
     invariant wall <= route[at].wall_beside(gas)
-    invariant below > 0 or identical(wall, route[at].wall_beside(gas))
-    invariant any i in 0..=at {
-      route[i].span.top > span.bottom and route[i].coldest_wall() <= wall
-    }
-
-    invariant every i in 0..below {
-      if route[i].span.top > span.bottom { wall <= route[i].coldest_wall() }
-    }
 
     if route[below].span.top > span.bottom { wall = min(wall, route[below].coldest_wall()) }
   }

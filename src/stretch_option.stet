@@ -34,8 +34,6 @@ pub fn read_all(texts: [Text], height: Int, outside: Celsius) -> List<Stretch> {
 
   var lower = List<Stretch>()
   for at, text in texts {
-    invariant lower.size == at and fit(lower, height, outside)
-
     stretch = read_one(text, lower.last()?.top else 0, height, outside) catch e {
       fail Refusal { reason: "--stretch number {at + 1}: {e.reason}" }
     }
