@@ -469,3 +469,15 @@ test "a stretch's values are written like the options that they stand for" with 
       == run_command("{clay} --outside {air}").exit_code
   })
 }
+
+test "the ends of a stretch's ranges get an answer, in any combination" with scenarios {
+  build = "{each("50", most)},steel,{each("0", most)}"
+  parts = stretches(["0.001,{build},{each("-273.1", "50")}", "99.999,{build},outside"])
+  fire = "--gas {each("-273.1", "922337203685477580.7")} --burn-rate {each("0.01", "2000000")}"
+  with_tool(() => {
+    ran = run_command("{clay} --height 100 --cell 7000 --outside -273.1 {fire} {parts}")
+    svg = read_file("flue.svg") else panic("no picture was saved")
+    expect ran.exit_code == 0 and ran.stdout.contains("Stretch 3: 99.999 m to 100 m, ")
+    expect ["NaN", "Infinity"].all(word => not ran.stdout.contains(word) and not svg.contains(word))
+  })
+}

@@ -381,3 +381,8 @@ test "the labels of nine bands have room, wherever they crowd" {
   expect rows[0] + 15.0 < flue_bottom and rows[8] - 16.0 > flue_top
   for i in 1..9 { expect rows[i - 1] - rows[i] > 30.0 }
 }
+
+test "without stretches, the page has no margin and no air is drawn" (sample: Sample) {
+  svg = draw(sample.house().section())
+  expect elements(svg, "svg")[0].has("width", "900") and not svg.contains("stretches")
+}
