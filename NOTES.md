@@ -1,7 +1,9 @@
 # Notes
 
 ## Open questions about the spec
-None.
+- Two rules clash for gas above some ten billion °C, where rounding reaches the printed digits.
+  Without `--stretch`, answers should be as before, but there the old coldest wall depended on the
+  cell height. We keep rule 8, so those answers can differ from the old ones in their last digits.
 
 ## Rules that must always hold
 1. Condensation starts at the lowest cell whose wall is below the dew point, and I'm told "none"
@@ -49,6 +51,11 @@ None.
 - With stretches, each is drawn with its own layers and labeled with its bore, liner, insulation and
   air, and indoors looks different from outside. The bore keeps one width. Every band is marked at
   both ends, is labeled with its heights, and is visible however thin.
+- With stretches, the page grows to the left for their labels. Indoor air is sand-colored, and the
+  outside is pale blue. Labels that would meet are moved apart, and lead back to their places.
+- With stretches, a band's deposit is drawn at least 5 pixels tall. The lines at its ends, and its
+  label, give its true heights.
+- A refused `--stretch` is named by its number, counted from the stove.
 - No labels meet or leave the page. So the chart writes 200,000° as 2e5°, and a heading with very
   long numbers gets smaller type.
 - The picture is saved before anything is printed, so a failed save prints no answer.

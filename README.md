@@ -28,6 +28,7 @@ With `--insulation 50` instead, it ends with `Condensation onset: none`.
 | `--diameter` | Millimeters across the inside of the liner: at least 50 |
 | `--liner` | `steel` (freestanding); `flexible`, `clay` or `pumice` (in 100 mm of brick); or `unlined` (100 mm of brick alone) |
 | `--insulation` | Millimeters of mineral wool around the liner, or 0 |
+| `--stretch` | A part of the flue with its own build and air, given up to eight times (see below) |
 | `--outside`, `--gas` | The outside air, and the gas as it leaves the stove, in °C to one decimal |
 | `--moisture` | The water in the wood, in percent of its wet weight: at least 1 and below 100 |
 | `--burn-rate` | Kilograms of wood an hour, 2 by default |
@@ -45,25 +46,67 @@ with 141, as it does other tools.
 It exits with 0 whether the flue is wet or dry, with 2 for a bad option, and with 1 if it can't
 save or print. A bad option prints no answer, and leaves any old picture alone.
 
-The answer is an estimate for a steady fire, in a flue that stands wholly in the outside air. It
-hasn't been compared with measured flues, and "none" doesn't mean that a flue needs no sweeping:
+The answer is an estimate for a steady fire. It hasn't been compared with measured flues, and "none"
+doesn't mean that a flue needs no sweeping:
 - The stove is taken to draw 2.5 times the air that its fire uses. One that's turned down draws
   less, which raises the dew point, so its flue can be wet where we print "none".
 - The dew point is that of the gas's water. Tar can settle on a dry wall too, and isn't marked.
 
+## A flue in stretches
+Without `--stretch`, the flue is all alike and all outdoors. For one that changes on the way up, give
+`--stretch TOP,BORE,LINER,INSULATION,AIR` up to eight times, from the stove up:
+- A stretch runs from the one before it, or the stove, to TOP meters. Each TOP has to be above the
+  one before, and below `--height`.
+- TOP, BORE, LINER and INSULATION are written and limited like `--height`, `--diameter`, `--liner`
+  and `--insulation`.
+- AIR is the word `outside`, or an indoor temperature in °C, from `--outside` to 50.
+- The rest of the flue is one more stretch. It stands outside, and is built as `--diameter`,
+  `--liner` and `--insulation` say.
+
+Here's the flue from above in a house, with a stove pipe, a stack through the rooms and a cold loft:
+
+    tmp/main --height 8 --diameter 150 --liner clay --insulation 0 --outside 0 --gas 200 --moisture 20 \
+      --stretch 1.5,150,steel,0,20 --stretch 5.5,150,clay,0,18 --stretch 7,150,clay,0,5
+
+Now it's wet only from 5.5 m:
+
+    Flue: 8 m high, in 4 stretches
+    Fire: 2 kg of wood an hour at 20% moisture, 0.0 °C outside
+    Stretch 1: 0 m to 1.5 m, 150 mm bore, freestanding steel, no insulation, indoors at 20.0 °C, coldest wall 66.8 °C
+    Stretch 2: 1.5 m to 5.5 m, 150 mm bore, clay liner in brick, no insulation, indoors at 18.0 °C, coldest wall 44.3 °C
+    Stretch 3: 5.5 m to 7 m, 150 mm bore, clay liner in brick, no insulation, indoors at 5.0 °C, coldest wall 29.3 °C
+    Stretch 4: 7 m to 8 m, 150 mm bore, clay liner in brick, no insulation, outside, coldest wall 18.1 °C
+    Gas: 200.0 °C at the stove, 63.0 °C at the top
+    Coldest wall: 18.1 °C
+    Dew point: 43.5 °C
+    Condensation onset: 5.5 m (cell 56 of 80)
+    Wet band: 5.5 m to 8 m
+
+The gas cools by each stretch's own bore, layers and air. Indoor air is still, so it takes less heat,
+and it never warms the gas. A flue can dry out above a wet stretch, so there may be several bands. A
+cell is wet if any part of it is, so a band can reach up to a cell past the wet wall at either end.
+The picture shows each stretch's layers and air, with a label on its left.
+
 ## What's proved
 These hold for every section that the program works out:
 - The bore, the moisture and the height are within the limits above, so no answer is given for any
-  that aren't. That values within them are accepted is only tested.
+  that aren't. So are the stretches' count, tops, bores and air. That values within the limits are
+  accepted is only tested.
 - Condensation starts at the lowest cell whose wall is below the dew point, and there's no onset
   exactly when no cell is. The dew point and every temperature are finite numbers.
 - Going up from the stove, the gas never gets warmer, and is never colder than the outside air.
-  Each wall is between its gas and the outside air, and no warmer than any wall below it.
+  Each wall is between its gas and the outside air. Without stretches, it's no warmer than any wall
+  below it.
+- The cell that holds the top of a stretch has a wall at least as cold as that stretch's coldest, so
+  a wet stretch is always in a band. No cell is colder than all the stretches that have a part in
+  it. The flue's coldest wall is the coldest of the stretches', and is the same for any cell height.
+  That a stretch is coldest at its top, and that every other cell with a wet part is wet, are only
+  tested.
 - The cells cover the height in whole millimeters, with no gap or overlap, and only the top one may
   be shorter than the cell height.
 - The bands are maximal runs of cells below the dew point, sorted and disjoint, and every such cell
-  is in one. A band's heights take in all of its cells and no part of any other. A wet flue has one
-  band, from the onset to the top.
+  is in one. A band's heights take in all of its cells and no part of any other. Without stretches, a
+  wet flue has one band, from the onset to the top.
 - The wall that's taken as the coldest is the coldest, and the color scale spans every wall and
   turns at the dew point. The three temperatures that are worked out for the key are exactly that
   scale's cold end, dew point and hot end. Printing that wall, and drawing the colors and the key,
@@ -72,13 +115,15 @@ These hold for every section that the program works out:
 These hold for every set of options that's accepted:
 - The section is made from the flue, the fire and the cell height that were given, and the picture
   and the words are both of that section. The words aren't printed until the picture is saved. That
-  each option then has the right effect on the temperatures is only tested.
+  each `--stretch` is read as it was written, and that each option then has the right effect on the
+  temperatures, are only tested.
 - Every byte that's written to the picture's file or pipe is the picture's own, in its place. A
   successful save by way of standard output has printed all of it. That a file or another pipe gets
   all of it is only tested.
 - The printed words end with "none" if no cell is wet. Otherwise they end with the lowest wet cell's
-  number and height, and a band from there to the top. The picture's headline is worded from that
-  same cell. Writing a height out in meters, and putting the headline on the page, are only tested.
+  number and height, and then each band's heights, lowest first. The picture's headline is worded
+  from that same cell. Writing a height out in meters, and putting the headline on the page, are
+  only tested.
 - The command finishes with an answer, and doesn't crash, unless it can't save or print, it runs
   out of memory, or the check below fails.
 
@@ -93,16 +138,19 @@ the check passes.
 - The physics: the proofs bound the temperatures, but don't say that they're right, or that the gas
   cools exponentially. Gas that never cooled would meet them. The dew point and each liner's heat
   loss are compared with steam tables and calculations by hand. All that the command prints is
-  compared with a plain model (src/model.tests), for generated houses. The model has its own copy of
-  the same formulas and constants, so it catches a slip, but not a bad choice.
-- That the words give the flue and the fire, so that no two of them print the same.
-- That larger cells never hide a wet wall that 1 mm cells find.
+  compared with a plain model (src/model.tests), for generated houses with and without stretches.
+  The model has its own copy of the same formulas and constants, so it catches a slip, but not a bad
+  choice.
+- That the words give the flue and the fire, so that no two of them print the same, and each
+  stretch's line.
+- That a cell's wall is the coldest that 1 mm cells find in it, so that larger cells hide no wet wall.
 - Reading the options, the message and exit code for a bad one, and turning a temperature that was
   given into a float.
 - That the picture agrees with the cells. Tests read it back, and compare the shading, the bands'
   marks and labels, the labels of both axes, the curves, the dew point's line and the color key.
+  They also compare each stretch's layers, air and label, and check that a thin band can be seen.
 - That each number on the key is the temperature of the color that it marks.
-- That the wall's line crosses the dew point at the onset, and that no two labels meet or leave the
-  page. That test estimates how wide the letters are.
+- That the wall's line is below the dew point just where the bands are, and reaches the coldest wall.
+- That no two labels meet or leave the page. That test estimates how wide the letters are.
 - That the whole picture reaches the file or pipe that was named, that the words stay out of it, and
   the exit codes for a failed save and a failed print.
