@@ -32,7 +32,8 @@
   cell below the exact crossing, and never above it. A band can likewise end up to one cell late.
 - Gas enters each stretch as it left the last, and cools by that stretch's own bore, layers and air.
   The outer face loses 8 W per m² and degree indoors, and 23 outside.
-- Where the air is at least as warm as the gas, the gas keeps its temperature, and the wall matches it.
+- Where the air is at least as warm as the gas, the gas keeps its temperature, and the wall matches
+  it.
 - A stretch's coldest wall is its own, whatever the cells.
 - A wall exactly at the dew point is dry. The comparison comes before any rounding for print.
 - The dew point is the same all the way up, and is for sea level.
@@ -44,8 +45,8 @@
 - An unlined flue's insulation goes around the outside of its brick.
 - The dew point always has the same pale color, with blue below it and orange to red above. The ends
   of the scale depend on the flue, so each picture has its own key.
-- The key's ends are the coldest and the hottest wall, or 20 °C from the dew point if that's further.
-  The dew point is always in its middle, so its two halves can cover different ranges.
+- The key's ends are the coldest and the hottest wall, or 20 °C from the dew point if that's
+  further. The dew point is always in its middle, so its two halves can cover different ranges.
 - With more than 500 cells, the chart joins them into steps up to two pixels tall. Each shows its
   coldest wall, and the line is still below the dew point just where the bands are.
 - With stretches, each is drawn with its own layers and labeled with its bore, liner, insulation and

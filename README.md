@@ -53,8 +53,8 @@ doesn't mean that a flue needs no sweeping:
 - The dew point is that of the gas's water. Tar can settle on a dry wall too, and isn't marked.
 
 ## A flue in stretches
-Without `--stretch`, the flue is all alike and all outdoors. For one that changes on the way up, give
-`--stretch TOP,BORE,LINER,INSULATION,AIR` up to eight times, from the stove up:
+Without `--stretch`, the flue is all alike and all outdoors. For one that changes on the way up,
+give `--stretch TOP,BORE,LINER,INSULATION,AIR` up to eight times, from the stove up:
 - A stretch runs from the one before it, or the stove, to TOP meters. Each TOP has to be above the
   one before, and below `--height`.
 - TOP, BORE, LINER and INSULATION are written and limited like `--height`, `--diameter`, `--liner`
@@ -82,10 +82,10 @@ Now it's wet only from 5.5 m:
     Condensation onset: 5.5 m (cell 56 of 80)
     Wet band: 5.5 m to 8 m
 
-The gas cools by each stretch's own bore, layers and air. Indoor air is still, so it takes less heat,
-and it never warms the gas. A flue can dry out above a wet stretch, so there may be several bands. A
-cell is wet if any part of it is, so a band can reach up to a cell past the wet wall at either end.
-The picture shows each stretch's layers and air, with a label on its left.
+The gas cools by each stretch's own bore, layers and air. Indoor air is still, so it takes less
+heat, and it never warms the gas. A flue can dry out above a wet stretch, so there may be several
+bands. A cell is wet if any part of it is, so a band can reach up to a cell past the wet wall at
+either end. The picture shows each stretch's layers and air, with a label on its left.
 
 ## What's proved
 These hold for every section that the program works out:
@@ -105,8 +105,8 @@ These hold for every section that the program works out:
 - The cells cover the height in whole millimeters, with no gap or overlap, and only the top one may
   be shorter than the cell height.
 - The bands are maximal runs of cells below the dew point, sorted and disjoint, and every such cell
-  is in one. A band's heights take in all of its cells and no part of any other. Without stretches, a
-  wet flue has one band, from the onset to the top.
+  is in one. A band's heights take in all of its cells and no part of any other. Without stretches,
+  a wet flue has one band, from the onset to the top.
 - The wall that's taken as the coldest is the coldest, and the color scale spans every wall and
   turns at the dew point. The three temperatures that are worked out for the key are exactly that
   scale's cold end, dew point and hot end. Printing that wall, and drawing the colors and the key,
@@ -143,14 +143,16 @@ the check passes.
   choice.
 - That the words give the flue and the fire, so that no two of them print the same, and each
   stretch's line.
-- That a cell's wall is the coldest that 1 mm cells find in it, so that larger cells hide no wet wall.
+- That a cell's wall is the coldest that 1 mm cells find in it, so that larger cells hide no wet
+  wall.
 - Reading the options, the message and exit code for a bad one, and turning a temperature that was
   given into a float.
 - That the picture agrees with the cells. Tests read it back, and compare the shading, the bands'
   marks and labels, the labels of both axes, the curves, the dew point's line and the color key.
   They also compare each stretch's layers, air and label, and check that a thin band can be seen.
 - That each number on the key is the temperature of the color that it marks.
-- That the wall's line is below the dew point just where the bands are, and reaches the coldest wall.
+- That the wall's line is below the dew point just where the bands are, and reaches the coldest
+  wall.
 - That no two labels meet or leave the page. That test estimates how wide the letters are.
 - That the whole picture reaches the file or pipe that was named, that the words stay out of it, and
   the exit codes for a failed save and a failed print.
