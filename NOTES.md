@@ -1,9 +1,10 @@
 # Notes
 
 ## Open questions about the spec
-- Two rules clash for gas above some ten billion °C, where rounding reaches the printed digits.
-  Without `--stretch`, answers should be as before, but there the old coldest wall depended on the
-  cell height. We keep rule 8, so those answers can differ from the old ones in their last digits.
+- What should a `--scale` do that doesn't have the dew point between its ends, such as `0,40` or
+  `50,120` for a dew point of 43.5 °C? The ticket doesn't list it as refused. But its ends' colors
+  would paint a wet wall red or a dry one blue, against rule 5, and other colors would make the key
+  untrue, against rule 7. So we refuse it, and give the dew point in the message.
 
 ## Rules that must always hold
 1. Condensation starts at the lowest cell whose wall is below the dew point, and I'm told "none"
@@ -25,6 +26,12 @@
    reaches the top.
 10. I get no answer for more than eight `--stretch`es, for tops that don't rise or that reach
     `--height`, or for indoor air that's colder than the outside or above 50 °C.
+11. With the same `--scale` and moisture, walls of the same temperature get the same color in any two
+    flues.
+12. `--scale` changes only the colors and the key. The printed words, the bands' heights, and the
+    chart's lines and axes are as they'd be without it.
+13. I get no answer for a `--scale` that isn't two valid temperatures, or whose COLD isn't below its
+    HOT.
 
 ## Other rules that a user would notice
 - A cell's gas is that at its top, and its wall is the coldest anywhere in it. A stretch that only
@@ -43,10 +50,12 @@
 - The second printed line gives the fire, even when the burn rate is the default. Its rate and
   moisture have no trailing zeros.
 - An unlined flue's insulation goes around the outside of its brick.
-- The dew point always has the same pale color, with blue below it and orange to red above. The ends
-  of the scale depend on the flue, so each picture has its own key.
-- The key's ends are the coldest and the hottest wall, or 20 °C from the dew point if that's
-  further. The dew point is always in its middle, so its two halves can cover different ranges.
+- The dew point always has the same pale color, with blue below it and orange to red above. It's
+  always in the key's middle, so the key's two halves can cover different ranges.
+- Without `--scale`, the key's ends are the coldest and the hottest wall, or 20 °C from the dew point
+  if that's further, so each picture has its own key.
+- With `--scale`, the key's ends are COLD and HOT, however near the dew point, and a wall beyond
+  either takes that end's color. They're compared with the dew point before it's rounded for print.
 - With more than 500 cells, the chart joins them into steps up to two pixels tall. Each shows its
   coldest wall, and the line is still below the dew point just where the bands are.
 - With stretches, each is drawn with its own layers and labeled with its bore, liner, insulation and
