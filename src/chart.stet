@@ -22,10 +22,12 @@ type Swatch = Int where -swatches_per_side <= it <= swatches_per_side
 // This is about one for each row of pixels.
 const max_steps = 500
 
-pub fn draw(section: Section, scale: Scale, heights: Axis) -> Html {
-  require -274.0 <= scale.cold and scale.hot <= 1e18
+// The axis follows the flue's own scale, whichever one the flue is shaded by.
+pub fn draw(section: Section, own_scale: Scale, shading: Scale, heights: Axis) -> Html {
+  require -274.0 <= own_scale.cold and own_scale.hot <= 1e18
+  require -274.0 <= shading.cold and shading.hot <= 1e18
 
-  degrees = temperature_axis(section, scale)
+  degrees = temperature_axis(section, own_scale)
   dew_point = degrees.pixel(section.dew_point)
   steps = steps_of(section)
   """
@@ -39,7 +41,7 @@ pub fn draw(section: Section, scale: Scale, heights: Axis) -> Html {
       <polyline id="wall" stroke="#33302b" points="{wall_points(steps, degrees, heights)}"/>
     </g>
     {legend(heights.start + 46.0)}
-    {color_key(scale, heights.start + 86.0)}
+    {color_key(shading, heights.start + 86.0)}
     """
 }
 

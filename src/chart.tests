@@ -1,7 +1,7 @@
 import ./drawn { elements, is_at }
 import ./flue { Flue, Liner }
 import ./picture
-import ./samples { House, Sample, Stretched, clay_flue, stretch, winter }
+import ./samples { House, Reaches, Sample, Stretched, clay_flue, stretch, winter }
 import ./section { Conditions }
 import ./temperature { Celsius }
 
@@ -167,11 +167,7 @@ test "each number on the key is the temperature of the color that it marks" (
   }
 }
 
-test "the key runs evenly from each number to the next, and spans every wall" (sample: Sample) {
-  section = sample.house().section()
-  svg = picture.draw(section)
-  walls = section.cells.map(cell => cell.wall).sorted()
-  scale = Scale.spanning(walls[0], section.dew_point, walls[walls.size - 1])
+fn expect_even_key(svg: Str, section: Section, scale: Scale) {
   swatches = elements(drawn.group(svg, "key"), "rect")
   expect swatches.size == 101
   for at, swatch in swatches {
@@ -180,6 +176,28 @@ test "the key runs evenly from each number to the next, and spans every wall" (s
     expect swatch.number("x") == 468.0 + 4.0 * F64(at) and swatch.number("width") == 4.0
     expect swatch.get("fill") == "{palette.css(scale.shade(wall))}"
   }
+}
+
+test "the key runs evenly from each number to the next, and spans every wall" (sample: Sample) {
+  section = sample.house().section()
+  walls = section.cells.map(cell => cell.wall).sorted()
+  scale = Scale.spanning(walls[0], section.dew_point, walls[walls.size - 1])
+  expect_even_key(picture.draw(section), section, scale)
+}
+
+test "a shared scale's key runs from its darkest blue to its darkest red, whatever the flue" (
+  sample: Sample,
+  reaches: Reaches,
+) {
+  section = sample.house().section()
+  scale = reaches.scale(section.dew_point)
+  svg = picture.draw(section, scale)
+  numbers = key_numbers(svg)
+  expect numbers.map(number => number.text)
+    == [scale.cold, section.dew_point, scale.hot].map(wall => "{wall.to_fixed(1)} °C")
+  expect numbers.filter_map(number => key_color_at(svg, number.number("x")))
+    == ["#1f4788", "#f6efdc", "#b3261e"]
+  expect_even_key(svg, section, scale)
 }
 
 test "a tick joins each of the key's numbers to its color" {

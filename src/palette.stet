@@ -24,11 +24,12 @@ pub fn Scale.spanning(coldest_wall: F64, dew_point: F64, hottest_wall: F64) -> S
   }
 }
 
+// A wall beyond either end takes that end's color.
 pub fn Scale.shade(self, wall: F64) -> Rgb {
   if wall < @dew_point {
-    ramp(cool, coldest, F32((@dew_point - wall) / (@dew_point - @cold)))
+    ramp(cool, coldest, F32((@dew_point - max(wall, @cold)) / (@dew_point - @cold)))
   } else {
-    ramp(warm, hottest, F32((wall - @dew_point) / (@hot - @dew_point)))
+    ramp(warm, hottest, F32((min(wall, @hot) - @dew_point) / (@hot - @dew_point)))
   }
 }
 

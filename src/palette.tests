@@ -5,6 +5,12 @@ test "the ends and the dew point have their own colors" {
     == ["#1f4788", "#f6efdc", "#b3261e"]
 }
 
+test "a wall beyond either end takes that end's color" {
+  narrow = Scale { cold: 43.9, dew_point: 44.0, hot: 44.1 }
+  expect "{css(each(scale, narrow).shade(each(-0.1, -273.1)))}" == "#1f4788"
+  expect "{css(each(scale, narrow).shade(each(150.1, 1e18)))}" == "#b3261e"
+}
+
 test "a scale reaches both sides of the dew point when the walls don't" {
   expect Scale.spanning(5.0, 44.0, 5.0) == Scale { cold: 5.0, dew_point: 44.0, hot: 64.0 }
   expect Scale.spanning(90.0, 44.0, 99.0) == Scale { cold: 24.0, dew_point: 44.0, hot: 99.0 }

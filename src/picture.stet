@@ -29,12 +29,18 @@ const thinnest_bands_per_flue = 100
 // An average letter is no wider than this share of its font's size.
 const letter_width = 0.55
 
-pub fn draw(section: Section) -> Text {
+// The walls are shaded by `shared_scale`, or without one by a scale that spans them.
+pub fn draw(section: Section, shared_scale: Scale? = none) -> Text {
+  require if shared_scale is some(given) {
+    -274.0 <= given.cold and given.dew_point == section.dew_point and given.hot <= 1e18
+  }
+
   claim never panics
   claim terminates
 
   heights = Axis { low: 0, high: section.flue.height, start: flue_bottom, end: flue_top }
-  scale = scale_for(section)
+  own_scale = scale_for(section)
+  scale = shared_scale else own_scale
   margin = surroundings.margin(section)
   (left, width) = (0.0 - margin, 900.0 + margin)
   walls = section.passages.flat_map(passage => rings(passage, heights))
@@ -49,7 +55,7 @@ pub fn draw(section: Section) -> Text {
     {stove}
     <g id="rings">{walls}</g>
     <g id="cells" shape-rendering="crispEdges">{stripes(section, scale, heights)}</g>
-    {chart.draw(section, scale, heights)}
+    {chart.draw(section, own_scale, scale, heights)}
     <g id="bands">{band_marks(section, scale, heights)}</g>
     </svg>
 

@@ -1,7 +1,9 @@
 import ./combustion { BurnRate }
 import ./drawn { elements, group }
 import ./flue { Flue }
-import ./samples { Sample, Stretched, clay_flue, hot_fire, insulated_flue, twice_wet_flue, winter }
+import ./samples {
+  Reaches, Sample, Stretched, clay_flue, hot_fire, insulated_flue, twice_wet_flue, winter,
+}
 import ./temperature { Celsius }
 
 data Bar { top: F64, bottom: F64, fill: Text }
@@ -78,11 +80,8 @@ test "each height's label and line are at that height" (sample: Sample) {
   }
 }
 
-test "the stripes fill the flue, and each cell has its wall's color" (stretched: Stretched) {
-  section = each(stretched.sample.house().section(), stretched.section())
-  shown = bars(draw(section), "cells")
-  walls = section.cells.map(cell => cell.wall).sorted()
-  scale = Scale.spanning(walls[0], section.dew_point, walls[walls.size - 1])
+fn expect_shading(svg: Str, section: Section, scale: Scale) {
+  shown = bars(svg, "cells")
   var at = 0
   expect is_at(shown[0].bottom, 0, section)
   for cell in section.cells {
@@ -94,6 +93,39 @@ test "the stripes fill the flue, and each cell has its wall's color" (stretched:
   }
 
   expect at == shown.size - 1 and is_at(shown[at].top, section.flue.height, section)
+}
+
+test "the stripes fill the flue, and each cell has its wall's color" (stretched: Stretched) {
+  section = each(stretched.sample.house().section(), stretched.section())
+  walls = section.cells.map(cell => cell.wall).sorted()
+  scale = Scale.spanning(walls[0], section.dew_point, walls[walls.size - 1])
+  expect_shading(draw(section), section, scale)
+}
+
+test "a shared scale shades every flue alike" (stretched: Stretched, reaches: Reaches) {
+  sections = [stretched.sample.house().section(), stretched.section()]
+  scale = reaches.scale(sections[0].dew_point)
+  for section in sections {
+    svg = draw(section, scale)
+    expect_shading(svg, section, scale)
+    expect bars(svg, "bands").chunks(3).map(marks => marks[0].fill) == section.bands.map(band => {
+      "{palette.css(palette.tint(scale.shade(section.cells[band.last].wall)))}"
+    })
+  }
+}
+
+// Leaves out the stripes, the key and the deposits' color.
+fn without_colors(svg: Str) -> Text {
+  var rest = copy svg
+  for id in ["cells", "key", "key-numbers"] { rest = rest.replace(group(svg, id), "") }
+  for mark in bars(svg, "bands") { rest = rest.replace(mark.fill, "") }
+  rest
+}
+
+test "a shared scale changes only the colors and the key" (stretched: Stretched, reaches: Reaches) {
+  section = each(stretched.sample.house().section(), stretched.section())
+  expect without_colors(draw(section, reaches.scale(section.dew_point)))
+    == without_colors(draw(section))
 }
 
 test "the marks cover exactly the wet cells" (sample: Sample) {
@@ -211,8 +243,8 @@ fn overlapping_labels(svg: Str) -> List<(Text, Text)> {
   pairs
 }
 
-fn expect_clear_labels(section: Section) {
-  svg = draw(section)
+fn expect_clear_labels(section: Section, shared_scale: Scale? = none) {
+  svg = draw(section, shared_scale)
   expect overlapping_labels(svg) == []
   expect labels(svg).filter(box => not box.is_on_page(svg)).map(box => box.text) == []
 }
@@ -244,6 +276,12 @@ test "the labels have room at the ends of every option's range" {
   flue = Flue { height: each(1, 99_999, 100_000), diameter, liner: :flexible, insulation }
   conditions = section.Conditions { outside, stove_gas, moisture, burn_rate }
   expect_clear_labels(Section(flue, conditions, 1234))
+}
+
+test "the key's numbers have room at the ends of a shared scale's range" {
+  section = Section(each(clay_flue, twice_wet_flue), winter, 100)
+  (cold, hot) = (each(-273.1, 43.4), each(43.6, to_float(Celsius.units(Int.max_value()))))
+  expect_clear_labels(section, Scale { cold, dew_point: section.dew_point, hot })
 }
 
 type AcceptedHeight = Int where 1 <= it <= 100_000

@@ -2,6 +2,7 @@
 import random
 import ./combustion { Hundredths, Tenths }
 import ./flue { Air, Flue, Liner, Stretch }
+import ./palette { Scale }
 import ./section { Conditions }
 
 pub const clay_flue = Flue { height: 8000, diameter: 150, liner: :clay, insulation: 0 }
@@ -136,6 +137,18 @@ pub fn Stretched.lower(self) -> List<Stretch> {
 }
 
 pub fn Stretched.section(self) -> section.Section { @sample.house().section(@lower()) }
+
+type Reach = Int where 0 <= it <= 2500
+
+// The ends of a scale, as how many more tenths of a degree each is from the dew point than it has
+// to be.
+pub data Reaches { below: Reach, above: Reach }
+
+pub fn Reaches.scale(self, dew_point: F64) -> Scale {
+  cold = (10.0 * dew_point).ceil() - 1.0 - F64(@below)
+  hot = (10.0 * dew_point).floor() + 1.0 + F64(@above)
+  Scale { cold: cold / 10.0, dew_point, hot: hot / 10.0 }
+}
 
 test "typical flues in stretches often have several bands" {
   counts = List.filled_by(100, seed => {
