@@ -7,8 +7,10 @@ import ./cells { Millimeters }
 import ./combustion { BurnRate, Moisture }
 import ./curves
 import ./flue { Diameter, Flue, Height, Insulation, Liner }
+import ./palette { Scale }
 import ./picture
 import ./report
+import ./scale_option
 import ./section { Conditions, Section }
 import ./stretch_option
 import ./temperature { Celsius }
@@ -34,6 +36,12 @@ claim before Section.new(flue, conditions, _) {
 // are like --diameter, --liner and --insulation. AIR is the word outside, or an indoor temperature
 // from --outside to 50 °C. The rest of the flue, up to --height, stands outside, and is built as
 // --diameter, --liner and --insulation say.
+//
+// To compare two pictures, give both the same --moisture and the same --scale:
+//   --scale 10,120
+// The darkest blue is then COLD and the darkest red is HOT, in °C, and a wall beyond either takes
+// that color. The dew point stays pale, so it has to be between them. Without --scale, each picture
+// picks its own colors.
 data Options {
   height: Height,           // from the stove to the top, in meters
   diameter: Diameter,       // inside the liner
@@ -45,6 +53,7 @@ data Options {
   moisture: Moisture,       // the water in the wood, as a share of its wet weight
   burn_rate: BurnRate = 2,  // the wood that's burned in an hour
   cell: Millimeters = 100,  // the height of each cell
+  scale: Text?,             // the temperatures of the darkest blue and the darkest red, in °C
   out: cli.File?,           // where to save the picture, as SVG (flue.svg by default)
 } where gas >= outside, "--gas can't be colder than --outside"
 
@@ -59,11 +68,12 @@ Options is cli.Cli {
   moisture as "--moisture PERCENT",
   burn_rate as "--burn-rate KG",
   cell as "--cell MM",
+  scale as "--scale COLD,HOT",
   out as "-o --out"
 }
 
 fn Options.flue(self) -> Flue {
-  // Every option is used as it was given, and only a --stretch can be refused.
+  // Every option is used as it was given, and only a --stretch can keep them from making a flue.
   claim if succeeds {
     result.height == @height.units
       and result.diameter == @diameter
@@ -98,31 +108,40 @@ fn Options.section(self, flue: Flue) -> Section {
   )
 }
 
+fn Options.shared_scale(self) -> Scale? {
+  text = try @scale
+  scale_option.read(text, combustion.burn(@moisture, @burn_rate).dew_point)
+}
+
 fn main() -> u8 {
   // The options that were read are the ones that are answered, once, and that sets the exit code.
-  claim before answer(given, flue) {
+  claim before answer(given, flue, scale) {
     (any cli.read<Options> returned accepted { accepted == given })
       and Options.flue(given) returned flue
+      and Options.shared_scale(given) returned scale
   }
 
-  claim after cli.read<Options> returned _ { Options.flue failed _ or answer returned result }
+  claim after cli.read<Options> returned _ {
+    Options.flue failed _ or Options.shared_scale failed _ or answer returned result
+  }
+
   claim answer.calls.size <= 1
   claim never panics except [curves.library_is_wrong]
 
   options = cli.read<Options>("flue") catch e { return cli.report(e) }
-  flue = options.flue() catch e {
+  (flue, scale) = (options.flue(), options.shared_scale()) catch e {
     return cli.report(cli.invalid("flue", system.unquoted_line(e.reason)))
   }
 
-  answer(options, flue)
+  answer(options, flue, scale)
 }
 
 // Saves the picture, prints the summary and returns the exit code.
-fn answer(options: Options, flue: Flue) -> u8 {
+fn answer(options: Options, flue: Flue, scale: Scale?) -> u8 {
   require flue.has_no_air_below(options.outside)
 
   // The picture and the words are of the same section, and the words only follow a saved picture.
-  claim before save_picture(_, svg) { svg == picture.draw(options.section(flue)) }
+  claim before save_picture(_, svg) { svg == picture.draw(options.section(flue), scale) }
   claim before print_words(_, words) {
     save_picture returned _ and words == report.summary(options.section(flue))
   }
@@ -136,7 +155,7 @@ fn answer(options: Options, flue: Flue) -> u8 {
 
   section = options.section(flue)
   out: Path = options.out?.path() else "flue.svg"
-  free_stream = save_picture(out, picture.draw(section)) catch e {
+  free_stream = save_picture(out, picture.draw(section, scale)) catch e {
     return io.report(1, "flue: couldn't save the picture: {e}")
   }
 

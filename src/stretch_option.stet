@@ -4,9 +4,8 @@ import ./combustion { Tenths }
 import ./flue {
   Air, Diameter, Height, Insulation, Liner, RoomTemperature, Stretch, max_lower_stretches,
 }
+import ./refusal { Refusal }
 import ./temperature { Celsius }
-
-pub data Refusal { reason: Text }
 
 // These are read by cli too, so that each is written and limited just like its own option.
 data Values { top: Height, bore: Diameter, liner: Liner, insulation: Insulation, air: Text }

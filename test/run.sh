@@ -52,6 +52,13 @@ expect_text printed 'Wet band: 50 m to 50.001 m'
 expect_text flue.svg '>50 m to 50.001 m<'
 test "$(wc -c < flue.svg)" -lt 200000
 
+# So do they on a shared scale, which changes no word.
+flue --height 100 --cell 1 > plain
+flue --height 100 --cell 1 --scale -20.5,150.5 > printed
+cmp plain printed
+expect_text flue.svg '>-20.5 °C<'
+test "$(wc -c < flue.svg)" -lt 200000
+
 # An answer that can't be printed is an error.
 if [ -c /dev/full ]; then
   code=0
@@ -67,3 +74,5 @@ fi
 "$PROGRAM" --help > printed
 expect_text printed usage
 expect_text printed 'give --stretch up to eight times'
+expect_text printed '--scale COLD,HOT'
+expect_text printed 'The darkest blue is then COLD'

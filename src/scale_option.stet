@@ -1,0 +1,39 @@
+// Reads the value of --scale.
+import cli
+import ./combustion { DewPoint }
+import ./palette { Scale }
+import ./refusal { Refusal }
+import ./report { celsius }
+import ./temperature { Celsius, to_float }
+
+// These are read by cli too, so that each is written and limited just like --outside.
+data Ends { cold: Celsius, hot: Celsius }
+
+Ends is cli.Cli { cold as "COLD", hot as "HOT" }
+
+pub fn read(text: Str, dew_point: DewPoint) -> Scale {
+  words = text.split(',').list()
+  if words.size != 2 {
+    fail Refusal { reason: "--scale: needs two values, COLD,HOT" }
+  }
+
+  ends = cli.parse<Ends>("flue", ["--"] + words) catch e { fail Refusal { reason: "--scale: {e}" } }
+
+  ends.around(dew_point)
+}
+
+fn Ends.around(self, dew_point: DewPoint) -> Scale {
+  if @cold >= @hot { fail Refusal { reason: "--scale: COLD has to be below HOT" } }
+
+  // An end on the wrong side of the dew point would paint a dry wall blue, or a wet one red.
+  (cold, hot) = (to_float(@cold), to_float(@hot))
+  if cold >= dew_point {
+    fail Refusal { reason: "--scale: COLD has to be below the dew point, {celsius(dew_point)}" }
+  }
+
+  if hot <= dew_point {
+    fail Refusal { reason: "--scale: HOT has to be above the dew point, {celsius(dew_point)}" }
+  }
+
+  Scale { cold, dew_point, hot }
+}
