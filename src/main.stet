@@ -98,6 +98,7 @@ fn Options.section(self, flue: Flue) -> Section {
   claim result.conditions.outside == @outside and result.conditions.stove_gas == @gas
   claim result.conditions.moisture == @moisture and result.conditions.burn_rate == @burn_rate
   claim result.cell_height == @cell
+  claim result.dew_point == @dew_point()
   claim terminates
   claim never panics except [curves.library_is_wrong]
 
@@ -109,8 +110,21 @@ fn Options.section(self, flue: Flue) -> Section {
 }
 
 fn Options.shared_scale(self) -> Scale? {
-  text = try @scale
-  scale_option.read(text, combustion.burn(@moisture, @burn_rate).dew_point)
+  claim if @scale is none { succeeds }
+  claim if succeeds { (result is none) == (@scale is none) }
+  claim if succeeds and result is some(scale) { scale.is_drawable_at(@dew_point()) }
+
+  scale_option.read(try @scale, @dew_point())
+}
+
+fn Options.dew_point(self) -> F64 { combustion.burn(@moisture, @burn_rate).dew_point }
+
+// No other option has any effect on a shared scale.
+pub proof fn same_scale_and_moisture_give_same_colors(one: Options, other: Options, wall: F64) {
+  require one.scale == other.scale and one.moisture == other.moisture
+  claim if one.shared_scale() returns some(a) and other.shared_scale() returns some(b) {
+    identical(a.shade(wall), b.shade(wall))
+  }
 }
 
 fn main() -> u8 {
@@ -139,6 +153,7 @@ fn main() -> u8 {
 // Saves the picture, prints the summary and returns the exit code.
 fn answer(options: Options, flue: Flue, scale: Scale?) -> u8 {
   require flue.has_no_air_below(options.outside)
+  require if scale is some(given) { given.is_drawable_at(options.dew_point()) }
 
   // The picture and the words are of the same section, and the words only follow a saved picture.
   claim before save_picture(_, svg) { svg == picture.draw(options.section(flue), scale) }

@@ -24,6 +24,11 @@ pub fn Scale.spanning(coldest_wall: F64, dew_point: F64, hottest_wall: F64) -> S
   }
 }
 
+// Says that the scale turns at this dew point, and that its ends are temperatures.
+pub fn Scale.is_drawable_at(self, dew_point: F64) -> Bool {
+  -274.0 <= @cold and @dew_point == dew_point and @hot <= 1e18
+}
+
 // A wall beyond either end takes that end's color.
 pub fn Scale.shade(self, wall: F64) -> Rgb {
   if wall < @dew_point {
@@ -31,6 +36,11 @@ pub fn Scale.shade(self, wall: F64) -> Rgb {
   } else {
     ramp(warm, hottest, F32((min(wall, @hot) - @dew_point) / (@hot - @dew_point)))
   }
+}
+
+pub proof fn walls_beyond_an_end_take_its_color(scale: Scale, wall: F64) {
+  claim if wall < scale.cold { identical(scale.shade(wall), scale.shade(scale.cold)) }
+  claim if wall > scale.hot { identical(scale.shade(wall), scale.shade(scale.hot)) }
 }
 
 // Goes from pale through `middle` to `end` as `t` goes from 0 to 1.

@@ -31,12 +31,17 @@ const letter_width = 0.55
 
 // The walls are shaded by `shared_scale`, or without one by a scale that spans them.
 pub fn draw(section: Section, shared_scale: Scale? = none) -> Text {
-  require if shared_scale is some(given) {
-    -274.0 <= given.cold and given.dew_point == section.dew_point and given.hot <= 1e18
-  }
-
+  require if shared_scale is some(given) { given.is_drawable_at(section.dew_point) }
   claim never panics
   claim terminates
+
+  // The walls, the deposits and the key all get the shared scale, and the chart's axis never does.
+  spec shading = shared_scale else scale_for(section)
+  claim before stripes(_, used, _) { identical(used, shading) }
+  claim before band_marks(_, used, _) { identical(used, shading) }
+  claim before chart.draw(_, for_axis, for_key, _) {
+    identical(for_axis, scale_for(section)) and identical(for_key, shading)
+  }
 
   heights = Axis { low: 0, high: section.flue.height, start: flue_bottom, end: flue_top }
   own_scale = scale_for(section)

@@ -4,7 +4,7 @@ import ./combustion { DewPoint }
 import ./palette { Scale }
 import ./refusal { Refusal }
 import ./report { celsius }
-import ./temperature { Celsius, to_float }
+import ./temperature { Celsius, to_float, to_float_keeps_order }
 
 // These are read by cli too, so that each is written and limited just like --outside.
 data Ends { cold: Celsius, hot: Celsius }
@@ -12,6 +12,8 @@ data Ends { cold: Celsius, hot: Celsius }
 Ends is cli.Cli { cold as "COLD", hot as "HOT" }
 
 pub fn read(text: Str, dew_point: DewPoint) -> Scale {
+  claim if succeeds { result.is_drawable_at(dew_point) }
+
   words = text.split(',').list()
   if words.size != 2 {
     fail Refusal { reason: "--scale: needs two values, COLD,HOT" }
@@ -23,6 +25,15 @@ pub fn read(text: Str, dew_point: DewPoint) -> Scale {
 }
 
 fn Ends.around(self, dew_point: DewPoint) -> Scale {
+  // The ends are used as they were given, and any that have the dew point between them will do.
+  claim succeeds == (to_float(@cold) < dew_point < to_float(@hot))
+  claim if succeeds {
+    result.cold == to_float(@cold)
+      and result.dew_point == dew_point
+      and result.hot == to_float(@hot)
+  }
+
+  proof if @cold >= @hot { to_float_keeps_order(@hot, @cold) }
   if @cold >= @hot { fail Refusal { reason: "--scale: COLD has to be below HOT" } }
 
   // An end on the wrong side of the dew point would paint a dry wall blue, or a wet one red.

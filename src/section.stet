@@ -80,6 +80,11 @@ pub fn Section.new(flue: Flue, conditions: Conditions, cell_height: Millimeters)
   require flue.has_no_air_below(conditions.outside)
   claim result.flue == flue and result.conditions == conditions
   claim result.cell_height == cell_height
+  claim identical(
+    result.dew_point,
+    combustion.burn(conditions.moisture, conditions.burn_rate).dew_point,
+  )
+
   claim identical(result.passages, route_for(flue, conditions))
   claim never panics except [curves.library_is_wrong]
 
