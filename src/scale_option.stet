@@ -4,7 +4,7 @@ import ./combustion { DewPoint }
 import ./palette { Scale }
 import ./refusal { Refusal }
 import ./report { celsius }
-import ./temperature { Celsius, to_float, to_float_keeps_order }
+import ./temperature { Celsius, to_float }
 
 // These are read by cli too, so that each is written and limited just like --outside.
 data Ends { cold: Celsius, hot: Celsius }
@@ -33,7 +33,6 @@ fn Ends.around(self, dew_point: DewPoint) -> Scale {
       and result.hot == to_float(@hot)
   }
 
-  proof if @cold >= @hot { to_float_keeps_order(@hot, @cold) }
   if @cold >= @hot { fail Refusal { reason: "--scale: COLD has to be below HOT" } }
 
   // An end on the wrong side of the dew point would paint a dry wall blue, or a wet one red.
