@@ -33,6 +33,7 @@ With `--insulation 50` instead, it ends with `Condensation onset: none`.
 | `--moisture` | The water in the wood, in percent of its wet weight: at least 1 and below 100 |
 | `--burn-rate` | Kilograms of wood an hour, 2 by default |
 | `--cell` | The height of a cell in millimeters, 100 by default |
+| `--scale` | `COLD,HOT`: the temperatures of the darkest blue and the darkest red, so that two pictures can be compared (see below) |
 | `-o`, `--out` | Where to save the picture, flue.svg by default |
 
 The limits refuse a bore in inches, a moisture given as a fraction and a height in millimeters.
@@ -87,6 +88,29 @@ heat, and it never warms the gas. A flue can dry out above a wet stretch, so the
 bands. A cell is wet if any part of it is, so a band can reach up to a cell past the wet wall at
 either end. The picture shows each stretch's layers and air, with a label on its left.
 
+## Two pictures on one color scale
+Each picture picks its own colors, unless you give `--scale COLD,HOT`. With the same `--scale` and
+`--moisture`, walls of the same temperature get the same color in any two flues. Here's the house
+from above, before and after relining:
+
+    tmp/main --height 8 --diameter 150 --liner clay --insulation 0 --outside 0 --gas 200 --moisture 20 \
+      --stretch 1.5,150,steel,0,20 --stretch 5.5,150,clay,0,18 --stretch 7,150,clay,0,5 \
+      --scale 10,120 --out before.svg
+    tmp/main --height 8 --diameter 150 --liner flexible --insulation 25 --outside 0 --gas 200 --moisture 20 \
+      --stretch 1.5,150,steel,0,20 --stretch 5.5,150,flexible,25,18 --stretch 7,150,flexible,25,5 \
+      --scale 10,120 --out after.svg
+
+The first is wet from 5.5 m, and the second is dry. Both keys read 10.0 °C, 43.5 °C and 120.0 °C,
+and the stove pipe, whose wall starts at 78.8 °C, has the same colors in both. Without `--scale`,
+it's darkest red before and only orange after, as if relining had cooled it.
+- COLD and HOT are each written and limited like `--outside`, and COLD has to be below HOT.
+- The darkest blue is COLD and the darkest red is HOT. A wall beyond either takes that end's color.
+- The dew point stays pale and in the middle of the key, so it has to be between COLD and HOT. A
+  scale that leaves it out is refused, since it would paint a wet wall red or a dry one blue. The
+  message gives the dew point, which depends only on the moisture.
+- Only the colors and the key change. The printed words, the bands' heights, and the chart's lines
+  and axes stay as they are.
+
 ## What's proved
 These hold for every section that the program works out:
 - The bore, the moisture and the height are within the limits above, so no answer is given for any
@@ -107,16 +131,21 @@ These hold for every section that the program works out:
 - The bands are maximal runs of cells below the dew point, sorted and disjoint, and every such cell
   is in one. A band's heights take in all of its cells and no part of any other. Without stretches,
   a wet flue has one band, from the onset to the top.
-- The wall that's taken as the coldest is the coldest, and the color scale spans every wall and
-  turns at the dew point. The three temperatures that are worked out for the key are exactly that
-  scale's cold end, dew point and hot end. Printing that wall, and drawing the colors and the key,
-  are only tested.
+- The wall that's taken as the coldest is the coldest. The color scale turns at the dew point, and
+  without `--scale` it spans every wall. A wall beyond either end is given that end's color. The
+  three temperatures that are worked out for the key are exactly its scale's cold end, dew point and
+  hot end. Printing that wall, and drawing the colors and the key, are only tested.
 
 These hold for every set of options that's accepted:
 - The section is made from the flue, the fire and the cell height that were given, and the picture
   and the words are both of that section. The words aren't printed until the picture is saved. That
   each `--stretch` is read as it was written, and that each option then has the right effect on the
   temperatures, are only tested.
+- The same `--scale` and moisture give a wall's temperature the same color, whatever the other
+  options. That scale is the one that's handed to the code that draws the walls, the deposits and
+  the chart's key, and the words are worked out without it. Once COLD and HOT are read, they're used
+  as they are, and are accepted exactly when the dew point is between them. Reading them, drawing
+  those colors, and that nothing else in the picture changes, are only tested.
 - Every byte that's written to the picture's file or pipe is the picture's own, in its place. A
   successful save by way of standard output has printed all of it. That a file or another pipe gets
   all of it is only tested.
@@ -150,6 +179,8 @@ the check passes.
 - That the picture agrees with the cells. Tests read it back, and compare the shading, the bands'
   marks and labels, the labels of both axes, the curves, the dew point's line and the color key.
   They also compare each stretch's layers, air and label, and check that a thin band can be seen.
+- That `--scale` changes only the colors and the key. Tests compare the rest of the picture, byte
+  for byte, with one that's drawn without it.
 - That each number on the key is the temperature of the color that it marks.
 - That the wall's line is below the dew point just where the bands are, and reaches the coldest
   wall.
