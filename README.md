@@ -112,49 +112,50 @@ it's darkest red before and only orange after, as if relining had cooled it.
   and axes stay as they are.
 
 ## What's proved
-These hold for every section that the program works out:
-- The bore, the moisture and the height are within the limits above, so no answer is given for any
-  that aren't. So are the stretches' count, tops, bores and air. That values within the limits are
-  accepted is only tested.
-- Condensation starts at the lowest cell whose wall is below the dew point, and there's no onset
-  exactly when no cell is. The dew point and every temperature are finite numbers.
-- Going up from the stove, the gas never gets warmer, and is never colder than the outside air.
-  Each wall is between its gas and the outside air. Without stretches, it's no warmer than any wall
-  below it.
-- The cell that holds the top of a stretch has a wall at least as cold as that stretch's coldest, so
-  a wet stretch is always in a band. No cell is colder than all the stretches that have a part in
-  it. The flue's coldest wall is the coldest of the stretches', and is the same for any cell height.
-  That a stretch is coldest at its top, and that every other cell with a wet part is wet, are only
+These rules are proved of the numbers that the program works out. Whether the temperatures are true
+to life, and how the numbers are read, written out and drawn, are only tested (see below).
+
+The flue and its cells:
+- No answer is given for a bore, a moisture or a height outside the limits above, or for stretches
+  whose count, tops, bores or air break theirs. That values within the limits are accepted is only
   tested.
 - The cells cover the height in whole millimeters, with no gap or overlap, and only the top one may
   be shorter than the cell height.
-- The bands are maximal runs of cells below the dew point, sorted and disjoint, and every such cell
-  is in one. A band's heights take in all of its cells and no part of any other. Without stretches,
-  a wet flue has one band, from the onset to the top.
-- The wall that's taken as the coldest is the coldest. The color scale turns at the dew point, and
-  without `--scale` it spans every wall. A wall beyond either end is given that end's color. The
-  three temperatures that are worked out for the key are exactly its scale's cold end, dew point and
-  hot end. Printing that wall, and drawing the colors and the key, are only tested.
+- Going up from the stove, the gas never gets warmer, and is never colder than the outside air.
+  Each wall is between its gas and the outside air. The dew point and every temperature are finite.
+- Without stretches, the wall never gets warmer going up.
+- The coldest wall is that of the coldest cell, and is the same for any cell height.
 
-These hold for every set of options that's accepted:
-- The section is made from the flue, the fire and the cell height that were given, and the picture
-  and the words are both of that section. The words aren't printed until the picture is saved. That
-  each `--stretch` is read as it was written, and that each option then has the right effect on the
-  temperatures, are only tested.
-- The same `--scale` and moisture give a wall's temperature the same color, whatever the other
-  options. That scale is the one that's handed to the code that draws the walls, the deposits and
-  the chart's key, and the words are worked out without it. Once COLD and HOT are read, they're used
-  as they are, and are accepted exactly when the dew point is between them. Reading them, drawing
-  those colors, and that nothing else in the picture changes, are only tested.
-- Every byte that's written to the picture's file or pipe is the picture's own, in its place. A
-  successful save by way of standard output has printed all of it. That a file or another pipe gets
-  all of it is only tested.
-- The printed words end with "none" if no cell is wet. Otherwise they end with the lowest wet cell's
-  number and height, and then each band's heights, lowest first. The picture's headline is worded
-  from that same cell. Writing a height out in meters, and putting the headline on the page, are
-  only tested.
-- The command finishes with an answer, and doesn't crash, unless it can't save or print, it runs
-  out of memory, or the check below fails.
+Where it's wet, which is wherever a cell's wall is below the dew point:
+- Condensation starts at the lowest wet cell, and there's no onset exactly when no cell is wet.
+- Each band is a whole run of wet cells, and every wet cell is in one. The bands are in order and
+  never overlap. A band's heights take in all of its cells and no part of any other.
+- Without stretches, a wet flue has one band, from the onset to the top.
+- If a stretch is wet at its top, that spot is in a band, however thin the stretch or tall the cell.
+  A cell that lies wholly in dry stretches is never in a band. That the bands take in all the rest
+  of the wet wall is only tested.
+
+The colors:
+- With the same `--scale` and moisture, a temperature gets the same color, whatever the other
+  options. The walls, the deposits and the key are all given that one scale, and it has no effect on
+  the printed words.
+- A wall beyond either end of the scale gets that end's color. Without `--scale`, no cell's wall is
+  beyond them.
+- The key's three temperatures are the scale's cold end, the dew point and its hot end.
+- Which color a temperature gets is only tested, including that a wet wall is blue and a dry one
+  isn't. So is that the scale's ends are the COLD and HOT that you typed.
+
+The answer:
+- The picture and the words come from the same cells, which are worked out for the flue, the fire
+  and the cell height that were given. That each `--stretch` is used as you typed it is only tested.
+- The words end with "none" if no cell is wet. Otherwise they end with the lowest wet cell's number
+  and height, and then each band's heights, lowest first. The picture's headline is worded from that
+  same cell. The lines before the onset are only tested.
+- The words aren't printed until the picture is saved, and the save writes only the picture's own
+  bytes, each in its place. A successful save to standard output has printed all of it. That a file
+  or another pipe gets all of it is only tested.
+- Accepted options get an answer, and the command doesn't crash, unless it can't save or print, it
+  runs out of memory, or the check below fails.
 
 ## What's checked at run time
 The prover can't see inside the math library's `exp`, `ln`, `log10` and `pow`. So src/curves.stet
@@ -172,8 +173,8 @@ the check passes.
   choice.
 - That the words give the flue and the fire, so that no two of them print the same, and each
   stretch's line.
-- That a cell's wall is the coldest that 1 mm cells find in it, so that larger cells hide no wet
-  wall.
+- That a stretch is coldest at its top, and that a cell's wall is the coldest that 1 mm cells find
+  in it, so that larger cells hide no wet wall.
 - Reading the options, the message and exit code for a bad one, and turning a temperature that was
   given into a float.
 - That the picture agrees with the cells. Tests read it back, and compare the shading, the bands'
