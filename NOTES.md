@@ -1,11 +1,5 @@
 # Notes
 
-## Open questions about the spec
-- What should a `--scale` do that doesn't have the dew point between its ends, such as `0,40` or
-  `50,120` for a dew point of 43.5 °C? The ticket doesn't list it as refused. But its ends' colors
-  would paint a wet wall red or a dry one blue, against rule 5, and other colors would make the key
-  untrue, against rule 7. So we refuse it, and give the dew point in the message.
-
 ## Rules that must always hold
 1. Condensation starts at the lowest cell whose wall is below the dew point, and I'm told "none"
    only when no cell is.
@@ -30,8 +24,8 @@
     flues.
 12. `--scale` changes only the colors and the key. The printed words, the bands' heights, and the
     chart's lines and axes are as they'd be without it.
-13. I get no answer for a `--scale` that isn't two valid temperatures, or whose COLD isn't below its
-    HOT.
+13. I get no answer for a `--scale` that isn't two valid temperatures, whose COLD isn't below its HOT,
+    or that doesn't have the dew point between its ends.
 
 ## Other rules that a user would notice
 - A cell's gas is that at its top, and its wall is the coldest anywhere in it. A stretch that only

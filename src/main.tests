@@ -639,6 +639,16 @@ test "a bad scale is refused with its reason, and the old picture is left alone"
   })
 }
 
+test "wetter wood can move the dew point off a scale, which is then refused" with scenarios {
+  with_tool(() => {
+    expect run_command("{clay} --scale 10,45").exit_code == 0
+    expect run_command("{clay} --moisture 30 --scale 10,45") == CommandResult {
+      exit_code: 2,
+      stderr: "flue: --scale: HOT has to be above the dew point, 46.8 °C (see --help)\n",
+    }
+  })
+}
+
 test "a scale's ends are written like --outside" with scenarios {
   cold = each("20", "+20", "020", "20.", "20.50", "20.05", ".5", "-.5", "2e1", "2_0", "0x14", "-0")
   hot = each("60", "+60", "060", "60.", "60.50", "6e1", "6_0", "0x40")
