@@ -669,3 +669,28 @@ test "the widest scale gets an answer, for the coldest and the hottest flue" wit
     expect ["NaN", "Infinity"].all(word => not saved_picture().contains(word))
   })
 }
+
+test "a dry flue's headline says that it's dry only once it's warm" with scenarios {
+  with_tool(() => {
+    expect run_command("{clay} --insulation 50") == CommandResult {
+      stdout: """
+        Flue: 8 m high, 150 mm bore, clay liner in brick, 50 mm of insulation
+        Fire: 2 kg of wood an hour at 20% moisture, 0.0 °C outside
+        Gas: 200.0 °C at the stove, 115.0 °C at the top
+        Coldest wall: 82.3 °C
+        Dew point: 43.5 °C
+        Condensation onset: none
+
+        """,
+    }
+
+    expect elements(saved_picture(), "text")[0].text
+      == "No condensation in a steady fire, once the flue is warm"
+  })
+}
+
+test "the help says that the answer is for a flue that has warmed through" with scenarios {
+  with_tool(() => {
+    expect run_command("--help").stdout.contains("holds only once the flue has warmed through")
+  })
+}
