@@ -80,6 +80,12 @@ fn scale_for(section: Section) -> Scale {
 fn headline(section: Section) -> Text {
   claim result.starts_with("No condensation")
     == every cell in section.cells { not (cell.wall < section.dew_point) }
+
+  // No flue is called dry without saying when, since we only work out a steady fire in a warm one.
+  claim if result.starts_with("No condensation") {
+    result.ends_with(" in a steady fire, once the flue is warm")
+  }
+
   claim every i, cell in section.cells {
     if section.is_lowest_wet(i) and i > 0 {
       result == "Condensation starts {meters(cell.span.bottom)} above the stove"
