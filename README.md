@@ -20,7 +20,8 @@ That saves flue.svg, replacing any that's there, and prints:
     Condensation onset: 1.6 m (cell 17 of 80)
     Wet band: 1.6 m to 8 m
 
-With `--insulation 50` instead, it ends with `Condensation onset: none`.
+With `--insulation 50` instead, it ends with `Condensation onset: none`, and the picture's headline
+is "No condensation in a steady fire, once the flue is warm".
 
 | Option | Meaning |
 |-|-|
@@ -49,6 +50,8 @@ save or print. A bad option prints no answer, and leaves any old picture alone.
 
 The answer is an estimate for a steady fire. It hasn't been compared with measured flues, and "none"
 doesn't mean that a flue needs no sweeping:
+- It holds only once the flue has warmed through. Until then, which can be hours after each
+  lighting, more of the wall can be wet, even where we print "none".
 - The stove is taken to draw 2.5 times the air that its fire uses. One that's turned down draws
   less, which raises the dew point, so its flue can be wet where we print "none".
 - The dew point is that of the gas's water. Tar can settle on a dry wall too, and isn't marked.
@@ -151,6 +154,7 @@ The answer:
 - The words end with "none" if no cell is wet. Otherwise they end with the lowest wet cell's number
   and height, and then each band's heights, lowest first. The picture's headline is worded from that
   same cell. The lines before the onset are only tested.
+- A dry flue's headline always ends with "in a steady fire, once the flue is warm".
 - The words aren't printed until the picture is saved, and the save writes only the picture's own
   bytes, each in its place. A successful save to standard output has printed all of it. That a file
   or another pipe gets all of it is only tested.

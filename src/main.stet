@@ -30,6 +30,9 @@ claim before Section.new(flue, conditions, _) {
 
 // Shows where creosote will form in a flue.
 //
+// The answer is for a steady fire, and holds only once the flue has warmed through. More of the
+// flue can be wet for hours after lighting, or when the stove is turned down.
+//
 // For a flue that changes on the way up, give --stretch up to eight times, from the stove up:
 //   --stretch 1.5,150,steel,0,20 --stretch 5.5,225,clay,0,outside
 // A stretch runs from the one before it, or the stove, to TOP meters. BORE, LINER and INSULATION

@@ -94,7 +94,7 @@ fn headline(section: Section) -> Text {
 
   claim if section.is_lowest_wet(0) { result == "Condensation starts at the bottom of the flue" }
 
-  onset = section.onset() else return "No condensation: the wall stays at or above the dew point"
+  onset = section.onset() else return "No condensation in a steady fire, once the flue is warm"
   bottom = section.cells[onset].span.bottom
   if bottom == 0 { return "Condensation starts at the bottom of the flue" }
   "Condensation starts {meters(bottom)} above the stove"

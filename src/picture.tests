@@ -46,7 +46,7 @@ test "the headline and the title agree with the cells" (stretched: Stretched) {
   section = each(stretched.sample.house().section(), stretched.section())
   svg = draw(section)
   expected = match wet_span(section) {
-    none => "No condensation: the wall stays at or above the dew point"
+    none => "No condensation in a steady fire, once the flue is warm"
     some(wet) if wet.bottom == 0 => "Condensation starts at the bottom of the flue"
     some(wet) => "Condensation starts {in_meters(wet.bottom)} above the stove"
   }
