@@ -694,3 +694,10 @@ test "the help says that the answer is for a flue that has warmed through" with 
     expect run_command("--help").stdout.contains("holds only once the flue has warmed through")
   })
 }
+
+test "the picture of a dry flue warns that a turned-down stove is wetter" with scenarios {
+  with_tool(() => {
+    expect run_command("{clay} --insulation 25").stdout.ends_with("onset: none\n")
+    expect elements(saved_picture(), "text").any(text => text.text.contains("stove is turned down"))
+  })
+}
