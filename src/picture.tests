@@ -209,11 +209,11 @@ fn label(element: drawn.Element, baseline: F64) -> Label {
 fn Label.is_on_page(self, svg: Str) -> Bool {
   page = elements(svg, "svg")[0]
   page_left = 900.0 - page.number("width")
-  page.has("viewBox", "{page_left} 0 {page.get("width")} 780")
+  page.has("viewBox", "{page_left} 0 {page.get("width")} {page.get("height")}")
     and @left >= page_left
     and @right <= 900.0
     and @top >= 0.0
-    and @bottom <= 780.0
+    and @bottom <= page.number("height")
 }
 
 // A band's text has no x of its own, since each of its lines has one.
@@ -423,4 +423,37 @@ test "the labels of nine bands have room, wherever they crowd" {
 test "without stretches, the page has no margin and no air is drawn" (sample: Sample) {
   svg = draw(sample.house().section())
   expect elements(svg, "svg")[0].has("width", "900") and not svg.contains("stretches")
+}
+
+test "every picture says what fire it's for, and that the flue can be wetter" (
+  stretched: Stretched,
+  reaches: Reaches,
+) {
+  section = each(stretched.sample.house().section(), stretched.section())
+  shared_scale: Scale? = each(none, some(reaches.scale(section.dew_point)))
+  svg = draw(section, shared_scale)
+  all = labels(svg)
+  key_title = all.first_where(box => box.text.ends_with("these colors:")) else panic("no key")
+  for line in [
+    "This shows a steady fire in a flue that has warmed through. Every flue needs sweeping.",
+    "More of the flue can be wet for hours after lighting, or when the stove is turned down.",
+  ] {
+    shown = all.filter(box => box.text == line)
+    expect shown.size == 1
+    expect shown[0].bottom - shown[0].top >= key_title.bottom - key_title.top
+
+    // It's below the stove's feet and the key's colors.
+    expect shown[0].top > 742.0
+  }
+
+  expect_clear_labels(section, shared_scale)
+}
+
+// A viewer may show black where there's no paper, and the words are dark.
+test "the paper reaches the bottom of the page, in the margin too" (stretched: Stretched) {
+  section = each(stretched.sample.house().section(), stretched.section())
+  svg = draw(section)
+  sheets = elements(svg, "rect").filter(rect => rect.has("fill", "#fff"))
+  expect sheets.size == if section.flue.lower.is_empty() { 1 } else { 2 }
+  expect sheets.all(sheet => sheet.get("height") == elements(svg, "svg")[0].get("height"))
 }
