@@ -26,6 +26,8 @@
     chart's lines and axes are as they'd be without it.
 13. I get no answer for a `--scale` that isn't two valid temperatures, whose COLD isn't below its HOT,
     or that doesn't have the dew point between its ends.
+14. Every picture tells my customer what fire it's for, and that the flue can be wetter, in type no
+    smaller than the key's. No labels meet or leave the page.
 
 ## Other rules that a user would notice
 - A cell's gas is that at its top, and its wall is the coldest anywhere in it. A stretch that only
@@ -61,6 +63,6 @@
 - With stretches, a band's deposit is drawn at least 5 pixels tall. The lines at its ends, and its
   label, give its true heights.
 - A refused `--stretch` is named by its number, counted from the stove.
-- No labels meet or leave the page. So the chart writes 200,000° as 2e5°, and a heading with very
-  long numbers gets smaller type.
+- To keep the labels apart and on the page, the chart writes 200,000° as 2e5°, and a heading with
+  very long numbers gets smaller type.
 - The picture is saved before anything is printed, so a failed save prints no answer.

@@ -56,6 +56,11 @@ doesn't mean that a flue needs no sweeping:
   less, which raises the dew point, so its flue can be wet where we print "none".
 - The dew point is that of the gas's water. Tar can settle on a dry wall too, and isn't marked.
 
+So that the customer knows too, every picture ends with these two lines:
+
+    This shows a steady fire in a flue that has warmed through. Every flue needs sweeping.
+    More of the flue can be wet for hours after lighting, or when the stove is turned down.
+
 ## A flue in stretches
 Without `--stretch`, the flue is all alike and all outdoors. For one that changes on the way up,
 give `--stretch TOP,BORE,LINER,INSULATION,AIR` up to eight times, from the stove up:
@@ -189,6 +194,7 @@ the check passes.
 - That each number on the key is the temperature of the color that it marks.
 - That the wall's line is below the dew point just where the bands are, and reaches the coldest
   wall.
+- That every picture has the two lines of warning, in type no smaller than the key's.
 - That no two labels meet or leave the page. That test estimates how wide the letters are.
 - That the whole picture reaches the file or pipe that was named, that the words stay out of it, and
   the exit codes for a failed save and a failed print.

@@ -13,6 +13,7 @@ import ./surroundings
 import ./temperature { to_float }
 
 // The layout, in pixels. The flue's width isn't drawn to the same scale as its height.
+const page_height = 830.0
 const flue_top = 140.0
 const flue_bottom = 640.0
 const center = 200.0
@@ -50,11 +51,12 @@ pub fn draw(section: Section, shared_scale: Scale? = none) -> Text {
   (left, width) = (0.0 - margin, 900.0 + margin)
   walls = section.passages.flat_map(passage => rings(passage, heights))
   picture: Html = """
-    <svg xmlns="http://www.w3.org/2000/svg" width="{width}" height="780" viewBox="{left} 0 {width} 780"
+    <svg xmlns="http://www.w3.org/2000/svg" width="{width}" height="{page_height}"
+      viewBox="{left} 0 {width} {page_height}"
       font-family="Helvetica, Arial, sans-serif" font-size="13" fill="#33302b">
     <title>{headline(section)}</title>
     {patterns}
-    <rect width="900" height="780" fill="#fff"/>{surroundings.paper(margin)}
+    <rect width="900" height="{page_height}" fill="#fff"/>{surroundings.paper(margin, page_height)}
     {heading(section, left + 30.0)}
     {height_labels(heights)}{surroundings.draw(section, heights)}
     {stove}
@@ -62,6 +64,7 @@ pub fn draw(section: Section, shared_scale: Scale? = none) -> Text {
     <g id="cells" shape-rendering="crispEdges">{stripes(section, scale, heights)}</g>
     {chart.draw(section, own_scale, scale, heights)}
     <g id="bands">{band_marks(section, scale, heights)}</g>
+    {warning(left + 30.0)}
     </svg>
 
     """
@@ -112,6 +115,16 @@ fn heading(section: Section, x: F64) -> Html {
     <text x="{x}" y="46" font-size="24" font-weight="bold">{headline(section)}</text>
     <text x="{x}" y="72" font-size="14">{report.describe(section.flue)}</text>
     <text x="{x}" y="92" font-size="{fire_size}">{fire}</text>
+    """
+}
+
+// The customer sees only the picture, so it has to say what the answer leaves out.
+fn warning(x: F64) -> Html {
+  steady = "This shows a steady fire in a flue that has warmed through. Every flue needs sweeping."
+  wetter = "More of the flue can be wet for hours after lighting, or when the stove is turned down."
+  """
+    <text x="{x}" y="{page_height - 40.0}" font-size="14">{steady}</text>
+    <text x="{x}" y="{page_height - 20.0}" font-size="14">{wetter}</text>
     """
 }
 

@@ -33,10 +33,10 @@ pub fn margin(section: Section) -> F64 {
 }
 
 // This overlaps the page by a pixel, so that no seam shows.
-pub fn paper(width: F64) -> Html {
+pub fn paper(width: F64, height: F64) -> Html {
   if width == 0.0 { return "" }
   """
-    <rect x="{-width}" width="{width + 1.0}" height="780" fill="#fff"/>
+    <rect x="{-width}" width="{width + 1.0}" height="{height}" fill="#fff"/>
     """
 }
 
