@@ -701,3 +701,13 @@ test "the picture of a dry flue warns that a turned-down stove is wetter" with s
     expect elements(saved_picture(), "text").any(text => text.text.contains("stove is turned down"))
   })
 }
+
+test "the key says that its darkest blue may be a colder wall than its number" with scenarios {
+  with_tool(() => {
+    ran = run_command("{clay} --scale 30,60")
+    expect ran.stdout.contains("Coldest wall: 14.3 °C\n") and cell_colors(80)[79] == "#1f4788"
+    expect key_numbers() == "30.0 °C or colder, 43.5 °C, 60.0 °C or hotter"
+    expect ran == run_command(clay)
+    expect key_numbers() == "14.3 °C, 43.5 °C, 63.5 °C"
+  })
+}
