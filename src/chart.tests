@@ -200,6 +200,21 @@ test "a shared scale's key runs from its darkest blue to its darkest red, whatev
   expect_even_key(svg, section, scale)
 }
 
+// The key's numbers are rounded to a tenth of a degree.
+test "every wall is within what the key says, from its first label to its last" (
+  stretched: Stretched,
+  reaches: Reaches,
+) {
+  section = each(stretched.sample.house().section(), stretched.section())
+  shared_scale: Scale? = each(none, some(reaches.scale(section.dew_point)))
+  labels = elements(drawn.group(picture.draw(section, shared_scale), "key-numbers"), "text")
+  (cold, hot) = (labels[0], labels[2])
+  for cell in section.cells {
+    expect cold.text.ends_with(" or colder") or cell.wall > cold.amount(" °C") - 0.051
+    expect hot.text.ends_with(" or hotter") or cell.wall < hot.amount(" °C") + 0.051
+  }
+}
+
 test "a tick joins each of the key's numbers to its color" {
   svg = picture.draw(Section(clay_flue, winter, 100))
   bar = elements(drawn.group(svg, "key"), "rect")[0]
