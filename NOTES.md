@@ -13,7 +13,8 @@
    with the cells.
 6. I get no answer for a bore under 50 mm, a moisture under 1% or of 100% and over, or a height over
    100 m or of 0 and under.
-7. Each number on the color key is the temperature of the color that it marks.
+7. Each number on the color key is the temperature of the color that it marks. With `--scale`, its
+   ends always add "or colder" and "or hotter", so that no wall is outside what the key says.
 8. A cell is wet if any part of it is, so no cell height hides a wet stretch or changes the coldest
    wall.
 9. Without `--stretch`, the wall only gets colder going up, and a wet flue has one band, which
@@ -63,6 +64,6 @@
 - With stretches, a band's deposit is drawn at least 5 pixels tall. The lines at its ends, and its
   label, give its true heights.
 - A refused `--stretch` is named by its number, counted from the stove.
-- To keep the labels apart and on the page, the chart writes 200,000° as 2e5°, and a heading with
-  very long numbers gets smaller type.
+- To keep the labels apart and on the page, the chart writes 200,000° as 2e5°, a heading with very
+  long numbers gets smaller type, and a very long label on the key goes a line lower.
 - The picture is saved before anything is printed, so a failed save prints no answer.

@@ -108,11 +108,12 @@ from above, before and after relining:
       --stretch 1.5,150,steel,0,20 --stretch 5.5,150,flexible,25,18 --stretch 7,150,flexible,25,5 \
       --scale 10,120 --out after.svg
 
-The first is wet from 5.5 m, and the second is dry. Both keys read 10.0 °C, 43.5 °C and 120.0 °C,
-and the stove pipe, whose wall starts at 78.8 °C, has the same colors in both. Without `--scale`,
-it's darkest red before and only orange after, as if relining had cooled it.
+The first is wet from 5.5 m, and the second is dry. Both keys read "10.0 °C or colder", "43.5 °C"
+and "120.0 °C or hotter", and the stove pipe, whose wall starts at 78.8 °C, has the same colors in
+both. Without `--scale`, it's darkest red before and only orange after, as if relining had cooled it.
 - COLD and HOT are each written and limited like `--outside`, and COLD has to be below HOT.
 - The darkest blue is COLD and the darkest red is HOT. A wall beyond either takes that end's color.
+  The key says "or colder" and "or hotter" even if no wall is, so that two pictures have the same key.
 - The dew point stays pale and in the middle of the key, so it has to be between COLD and HOT. A
   scale that leaves it out is refused, since it would paint a wet wall red or a dry one blue. The
   message gives the dew point, which depends only on the moisture.
@@ -191,7 +192,8 @@ the check passes.
   They also compare each stretch's layers, air and label, and check that a thin band can be seen.
 - That `--scale` changes only the colors and the key. Tests compare the rest of the picture, byte
   for byte, with one that's drawn without it.
-- That each number on the key is the temperature of the color that it marks.
+- That each number on the key is the temperature of the color that it marks, and that its ends say
+  "or colder" and "or hotter" just when there's a `--scale`.
 - That the wall's line is below the dew point just where the bands are, and reaches the coldest
   wall.
 - That every picture has the two lines of warning, in type no smaller than the key's.

@@ -16,6 +16,9 @@ const dew_label_width = 124.0
 const swatches_per_side = 50
 const swatch_width = (right - left) / F64(2 * swatches_per_side)
 
+// A longer label at an end of the key would meet the dew point's, so it goes a line lower.
+const max_key_letters = 23
+
 // A place on the key, counted from the dew point toward the hot end.
 type Swatch = Int where -swatches_per_side <= it <= swatches_per_side
 
@@ -23,7 +26,13 @@ type Swatch = Int where -swatches_per_side <= it <= swatches_per_side
 const max_steps = 500
 
 // The axis follows the flue's own scale, whichever one the flue is shaded by.
-pub fn draw(section: Section, own_scale: Scale, shading: Scale, heights: Axis) -> Html {
+pub fn draw(
+  section: Section,
+  own_scale: Scale,
+  shading: Scale,
+  heights: Axis,
+  is_shared: Bool,
+) -> Html {
   require -274.0 <= own_scale.cold and own_scale.hot <= 1e18
   require -274.0 <= shading.cold and shading.hot <= 1e18
 
@@ -41,7 +50,7 @@ pub fn draw(section: Section, own_scale: Scale, shading: Scale, heights: Axis) -
       <polyline id="wall" stroke="#33302b" points="{wall_points(steps, degrees, heights)}"/>
     </g>
     {legend(heights.start + 46.0)}
-    {color_key(shading, heights.start + 86.0)}
+    {color_key(shading, is_shared, heights.start + 86.0)}
     """
 }
 
@@ -132,8 +141,8 @@ fn legend(y: F64) -> Html {
 }
 
 // The key doesn't follow the chart's axis, on which hot gas would squeeze it. Each side of the dew
-// point gets half of it, as in the palette, so its numbers always have room.
-fn color_key(scale: Scale, top: F64) -> Html {
+// point gets half of it, as in the palette, so its numbers have room.
+fn color_key(scale: Scale, is_shared: Bool, top: F64) -> Html {
   swatches: List<Html> = List.filled_by(2 * swatches_per_side + 1, i => {
     swatch = i - swatches_per_side
     color = palette.css(scale.shade(key_wall(scale, swatch)))
@@ -143,22 +152,26 @@ fn color_key(scale: Scale, top: F64) -> Html {
       """
   })
 
+  // A wall may be beyond a shared scale. Its key says so even if none is, so that two keys match.
+  (or_colder, or_hotter) = if is_shared { (" or colder", " or hotter") } else { ("", "") }
   """
     <text x="{left}" y="{top - 8.0}">The flue is shaded by its inner wall, in these colors:</text>
     <g id="key" shape-rendering="crispEdges">{swatches}</g>
     <g id="key-numbers">
-      {key_number(scale, -swatches_per_side, top + 14.0, "start")}
-      {key_number(scale, 0, top + 14.0, "middle")}
-      {key_number(scale, swatches_per_side, top + 14.0, "end")}
+      {key_number(scale, -swatches_per_side, or_colder, top + 14.0, "start")}
+      {key_number(scale, 0, "", top + 14.0, "middle")}
+      {key_number(scale, swatches_per_side, or_hotter, top + 14.0, "end")}
     </g>
     """
 }
 
-fn key_number(scale: Scale, swatch: Swatch, top: F64, anchor: Literal) -> Html {
+fn key_number(scale: Scale, swatch: Swatch, suffix: Str, top: F64, anchor: Literal) -> Html {
   x = key_x(swatch)
+  label = celsius(key_wall(scale, swatch)) + suffix
+  baseline = top + if label.char_count() <= max_key_letters { 20.0 } else { 34.0 }
   """
     <line x1="{x}" x2="{x}" y1="{top}" y2="{top + 6.0}" stroke="#33302b"/>
-    <text x="{x}" y="{top + 20.0}" text-anchor="{anchor}">{celsius(key_wall(scale, swatch))}</text>
+    <text x="{x}" y="{baseline}" text-anchor="{anchor}">{label}</text>
     """
 }
 

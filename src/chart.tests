@@ -121,10 +121,12 @@ test "a step of many cells shows its coldest, and is at most two pixels tall" {
   expect bottom == section.flue.height
 }
 
-// Returns the labels that are a temperature and nothing else, from left to right.
+// Returns the labels that begin with a temperature, from left to right.
 fn key_numbers(svg: Str) -> List<drawn.Element> {
   elements(svg, "text")
-    .filter(text => text.text.strip_suffix(" °C") is some(number) and number.to_float() is not none)
+    .filter(
+      text => text.text.cut_text(" °C") is (number, some(_)) and number.to_float() is not none
+    )
     .sorted_by(text => text.number("x"))
 }
 
@@ -193,8 +195,11 @@ test "a shared scale's key runs from its darkest blue to its darkest red, whatev
   scale = reaches.scale(section.dew_point)
   svg = picture.draw(section, scale)
   numbers = key_numbers(svg)
-  expect numbers.map(number => number.text)
-    == [scale.cold, section.dew_point, scale.hot].map(wall => "{wall.to_fixed(1)} °C")
+  expect numbers.map(number => number.text) == [
+    "{scale.cold.to_fixed(1)} °C or colder",
+    "{section.dew_point.to_fixed(1)} °C",
+    "{scale.hot.to_fixed(1)} °C or hotter",
+  ]
   expect numbers.filter_map(number => key_color_at(svg, number.number("x")))
     == ["#1f4788", "#f6efdc", "#b3261e"]
   expect_even_key(svg, section, scale)

@@ -522,7 +522,7 @@ test "on one scale, a stove pipe has the same colors before and after relining" 
         """,
     }
 
-    expect key_numbers() == "10.0 °C, 43.5 °C, 120.0 °C"
+    expect key_numbers() == "10.0 °C or colder, 43.5 °C, 120.0 °C or hotter"
     old_colors = cell_colors(80)
     expect run_command("{clay} {pipe} {relined} --scale 10,120") == CommandResult {
       stdout: """
@@ -540,7 +540,7 @@ test "on one scale, a stove pipe has the same colors before and after relining" 
         """,
     }
 
-    expect key_numbers() == "10.0 °C, 43.5 °C, 120.0 °C"
+    expect key_numbers() == "10.0 °C or colder, 43.5 °C, 120.0 °C or hotter"
     new_colors = cell_colors(80)
     expect new_colors[..15] == old_colors[..15] and new_colors[15] != old_colors[15]
   })
@@ -562,7 +562,7 @@ test "a scale can begin with a minus sign, and keeps its decimals" with scenario
         """,
     }
 
-    expect key_numbers() == "-20.5 °C, 46.8 °C, 150.5 °C"
+    expect key_numbers() == "-20.5 °C or colder, 46.8 °C, 150.5 °C or hotter"
   })
 }
 
@@ -581,7 +581,7 @@ test "a scale can end within 20 °C of the dew point" with scenarios {
         """,
     }
 
-    expect key_numbers() == "30.0 °C, 43.5 °C, 60.0 °C"
+    expect key_numbers() == "30.0 °C or colder, 43.5 °C, 60.0 °C or hotter"
   })
 }
 
@@ -665,7 +665,7 @@ test "the widest scale gets an answer, for the coldest and the hottest flue" wit
   with_tool(() => {
     plain = run_command(options)
     expect run_command("{options} --scale {coldest},{hottest}") == plain and plain.exit_code == 0
-    expect key_numbers().starts_with("-273.1 °C, ")
+    expect key_numbers().starts_with("-273.1 °C or colder, ")
     expect ["NaN", "Infinity"].all(word => not saved_picture().contains(word))
   })
 }

@@ -40,7 +40,7 @@ pub fn draw(section: Section, shared_scale: Scale? = none) -> Text {
   spec shading = shared_scale else scale_for(section)
   claim before stripes(_, used, _) { identical(used, shading) }
   claim before band_marks(_, used, _) { identical(used, shading) }
-  claim before chart.draw(_, for_axis, for_key, _) {
+  claim before chart.draw(_, for_axis, for_key, _, _) {
     identical(for_axis, scale_for(section)) and identical(for_key, shading)
   }
 
@@ -62,7 +62,7 @@ pub fn draw(section: Section, shared_scale: Scale? = none) -> Text {
     {stove}
     <g id="rings">{walls}</g>
     <g id="cells" shape-rendering="crispEdges">{stripes(section, scale, heights)}</g>
-    {chart.draw(section, own_scale, scale, heights)}
+    {chart.draw(section, own_scale, scale, heights, is_shared: shared_scale is not none)}
     <g id="bands">{band_marks(section, scale, heights)}</g>
     {warning(left + 30.0)}
     </svg>

@@ -284,6 +284,13 @@ test "the key's numbers have room at the ends of a shared scale's range" {
   expect_clear_labels(section, Scale { cold, dew_point: section.dew_point, hot })
 }
 
+// The wettest wood has the longest dew point.
+test "the key's hot end has room, however many digits it has" {
+  section = Section(clay_flue, section.Conditions { ..winter, moisture: each(20, 99.9) }, 1000)
+  hot = 9.0 * F64(10.pow(each(2..=17)))
+  expect_clear_labels(section, Scale { cold: -273.1, dew_point: section.dew_point, hot })
+}
+
 type AcceptedHeight = Int where 1 <= it <= 100_000
 
 test "the labels have room for any flue and fire" (

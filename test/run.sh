@@ -56,7 +56,7 @@ test "$(wc -c < flue.svg)" -lt 200000
 flue --height 100 --cell 1 > plain
 flue --height 100 --cell 1 --scale -20.5,150.5 > printed
 cmp plain printed
-expect_text flue.svg '>-20.5 °C<'
+expect_text flue.svg '>-20.5 °C or colder<'
 test "$(wc -c < flue.svg)" -lt 200000
 
 # An answer that can't be printed is an error.
