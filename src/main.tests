@@ -711,3 +711,42 @@ test "the key says that its darkest blue may be a colder wall than its number" w
     expect key_numbers() == "14.3 °C, 43.5 °C, 63.5 °C"
   })
 }
+
+const not_svg = CommandResult {
+  exit_code: 2,
+  stderr: "flue: --out: the picture is SVG, so give it a name that ends in .svg (see --help)\n",
+}
+
+test "the picture isn't saved as flue.png" with scenarios {
+  with_tool(() => {
+    expect run_command("{clay} --out flue.png") == not_svg
+    expect read_file("flue.png") is none and read_file("flue.svg") is none
+  })
+}
+
+test "the picture doesn't replace a quote" with scenarios {
+  with_tool(() => {
+    write_file("Quote.PDF", "A quote for relining.\n")
+    expect run_command("{clay} -o Quote.PDF") == not_svg
+    expect read_file("Quote.PDF") == "A quote for relining.\n"
+  })
+}
+
+test "only the end of a name can get it refused" with scenarios {
+  name = each("flue.png.svg", "png", "fluepng", "flue.pngs", "flue.tif.f", "flue.txt", "flue.SVG")
+  with_tool(() => {
+    expect run_command("{clay} --insulation 25 --out {name}") == CommandResult {
+      stdout: """
+        Flue: 8 m high, 150 mm bore, clay liner in brick, 25 mm of insulation
+        Fire: 2 kg of wood an hour at 20% moisture, 0.0 °C outside
+        Gas: 200.0 °C at the stove, 93.9 °C at the top
+        Coldest wall: 57.4 °C
+        Dew point: 43.5 °C
+        Condensation onset: none
+
+        """,
+    }
+
+    expect read_file(name) is some(svg) and svg.starts_with("<svg ")
+  })
+}
