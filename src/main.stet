@@ -28,6 +28,21 @@ claim before Section.new(flue, conditions, _) {
   }
 }
 
+// Nothing is ever written under a name that makes a viewer expect another format.
+claim before io.save_or_print(out, _) {
+  if out is some(path) { not is_misleading(path.display()) }
+}
+
+claim never uses files except [io.save_or_print, io.is_same_file]
+
+spec fn is_misleading(name: Str) -> Bool {
+  any ending in [
+    ".png", ".jpg", ".jpeg", ".gif", ".bmp", ".tif", ".tiff", ".webp", ".ppm", ".pdf",
+  ] {
+    name.lower_ascii().ends_with(ending)
+  }
+}
+
 // Shows where creosote will form in a flue.
 //
 // The answer is for a steady fire, and holds only once the flue has warmed through. More of the
