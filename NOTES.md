@@ -29,6 +29,8 @@
     or that doesn't have the dew point between its ends.
 14. Every picture tells my customer what fire it's for, and that the flue can be wetter, in type no
     smaller than the key's. No labels meet or leave the page.
+15. A name that ends in .png, .jpg, .jpeg, .gif, .bmp, .tif, .tiff, .webp, .ppm or .pdf, in any mix
+    of upper and lower case, is never written to.
 
 ## Other rules that a user would notice
 - A cell's gas is that at its top, and its wall is the coldest anywhere in it. A stretch that only

@@ -35,11 +35,16 @@ is "No condensation in a steady fire, once the flue is warm".
 | `--burn-rate` | Kilograms of wood an hour, 2 by default |
 | `--cell` | The height of a cell in millimeters, 100 by default |
 | `--scale` | `COLD,HOT`: the temperatures of the darkest blue and the darkest red, so that two pictures can be compared (see below) |
-| `-o`, `--out` | Where to save the picture, flue.svg by default |
+| `-o`, `--out` | Where to save the picture, as SVG: flue.svg by default |
 
 The limits refuse a bore in inches, a moisture given as a fraction and a height in millimeters.
 Other slips, such as feet or °F, can't be told from true values, so check the units in the answer.
 Many moisture meters show water over dry weight: their 25% is our 20%.
+
+The picture is SVG, so `--out` refuses a name that ends in .png, .jpg, .jpeg, .gif, .bmp, .tif,
+.tiff, .webp, .ppm or .pdf, in any mix of upper and lower case, and leaves a file of that name alone.
+Only the end of the name as it's typed counts, so `flue.png.svg` is accepted, and so is a link with
+another ending, wherever it leads.
 
 `--out` can also name a pipe. If it names standard output, as `--out /dev/stdout` does, the words go
 to standard error, so that they stay out of the picture. Closing that pipe early ends the command
@@ -164,6 +169,8 @@ The answer:
 - The words aren't printed until the picture is saved, and the save writes only the picture's own
   bytes, each in its place. A successful save to standard output has printed all of it. That a file
   or another pipe gets all of it is only tested.
+- The picture is never saved under a name with one of the refused endings, and no other file is
+  saved. That all other names are accepted is only tested.
 - Accepted options get an answer, and the command doesn't crash, unless it can't save or print, it
   runs out of memory, or the check below fails.
 

@@ -7,6 +7,7 @@ import ./cells { Millimeters }
 import ./combustion { BurnRate, Moisture }
 import ./curves
 import ./flue { Diameter, Flue, Height, Insulation, Liner }
+import ./out_option { PictureFile }
 import ./palette { Scale }
 import ./picture
 import ./report
@@ -72,7 +73,7 @@ data Options {
   burn_rate: BurnRate = 2,  // the wood that's burned in an hour
   cell: Millimeters = 100,  // the height of each cell
   scale: Text?,             // the temperatures of the darkest blue and the darkest red, in °C
-  out: cli.File?,           // where to save the picture, as SVG (flue.svg by default)
+  out: PictureFile?,        // where to save the picture, as SVG (flue.svg by default)
 } where gas >= outside, "--gas can't be colder than --outside"
 
 Options is cli.Cli {

@@ -36,6 +36,15 @@ for out in /dev/stdout /dev/fd/1 link.svg shown.svg; do
   expect_apart "$out, to a file"
 done
 
+# A name for another format is refused, even if it isn't UTF-8 or is a pipe's.
+mkfifo pipe.ppm
+for out in "$(printf 'M\374ller.Pdf')" pipe.ppm; do
+  code=0
+  flue --out "$out" 2> errors || code=$?
+  test "$code" -eq 2 && test ! -f "$out" || { echo "with --out $out"; exit 1; }
+  expect_text errors 'flue: --out: the picture is SVG'
+done
+
 # The most cells that a flue can have still make a small picture.
 flue --height 100 --cell 1 > printed
 expect_text printed 'Wet band: 1.606 m to 100 m'
