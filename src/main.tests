@@ -108,6 +108,23 @@ test "a band ends with the short top cell" with scenarios {
   })
 }
 
+test "a taller flue is wet from the same height" with scenarios {
+  with_tool(() => {
+    expect run_command("{clay} --height 10.1") == CommandResult {
+      stdout: """
+        Flue: 10.1 m high, 150 mm bore, clay liner in brick, no insulation
+        Fire: 2 kg of wood an hour at 20% moisture, 0.0 °C outside
+        Gas: 200.0 °C at the stove, 34.7 °C at the top
+        Coldest wall: 10.0 °C
+        Dew point: 43.5 °C
+        Condensation onset: 1.6 m (cell 17 of 101)
+        Wet band: 1.6 m to 10.1 m
+
+        """,
+    }
+  })
+}
+
 // By hand, the wall meets the dew point at 1,490 mm in the narrower bore.
 test "the bore and the liner each move the onset" with scenarios {
   (change, onset) = each(("--diameter 100", "1.4 m"), ("--liner pumice", "4.9 m"))

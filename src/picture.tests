@@ -464,3 +464,18 @@ test "the paper reaches the bottom of the page, in the margin too" (stretched: S
   expect sheets.size == if section.flue.lower.is_empty() { 1 } else { 2 }
   expect sheets.all(sheet => sheet.get("height") == elements(svg, "svg")[0].get("height"))
 }
+
+// Chromium adds a height to a top in 32 bits, and moves each crisp edge to the nearest row of the
+// screen. Two edges that meet in the file can then land on different rows.
+test "at 125%, no row of a 10.1 m flue is left white" {
+  svg = draw(Section(Flue { ..clay_flue, height: 10_100 }, winter, 100))
+  painted = elements(group(svg, "cells"), "rect").map(rect => {
+    (top, height) = (F32(rect.number("y")), F32(rect.number("height")))
+    ((1.25 * top).round(), (1.25 * (top + height)).round())
+  })
+
+  white = List
+    .filled_by(625, i => F32(175 + i))
+    .filter(row => not painted.any(((top, bottom)) => top <= row < bottom))
+  expect white == []
+}
