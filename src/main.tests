@@ -511,7 +511,8 @@ fn cell_colors(cell_count: Int) -> List<Text> {
   stripes = elements(group(saved_picture(), "cells"), "rect")
   List.filled_by(cell_count, cell => {
     y = 640.0 - 500.0 * (F64(cell) + 0.5) / F64(cell_count)
-    stripe = stripes.first_where(rect => rect.number("y") < y) else panic("a cell isn't shaded")
+    stripe = stripes.last_where(rect => 0.0 < y - rect.number("y") < rect.number("height"))
+      else panic("a cell isn't shaded")
     stripe.get("fill")
   })
 }

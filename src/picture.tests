@@ -80,8 +80,21 @@ test "each height's label and line are at that height" (sample: Sample) {
   }
 }
 
+// Returns what can be seen of the shading, from the stove up. A later stripe hides an earlier one.
+fn visible_stripes(svg: Str) -> List<Bar> {
+  stripes = bars(svg, "cells")
+  var edges = stripes.map(bar => bar.top) + stripes.map(bar => bar.bottom.round_to(2))
+  edges.sort_by(y => -y)
+  edges.dedup()
+  List.filled_by(edges.size - 1, i => {
+    (bottom, top) = (edges[i], edges[i + 1])
+    front = stripes.last_where(bar => bar.top < (top + bottom) / 2.0 < bar.bottom)
+    Bar { top, bottom, fill: front?.fill else "a gap" }
+  })
+}
+
 fn expect_shading(svg: Str, section: Section, scale: Scale) {
-  shown = bars(svg, "cells")
+  shown = visible_stripes(svg)
   var at = 0
   expect is_at(shown[0].bottom, 0, section)
   for cell in section.cells {
@@ -478,4 +491,20 @@ test "at 125%, no row of a 10.1 m flue is left white" {
     .filled_by(625, i => F32(175 + i))
     .filter(row => not painted.any(((top, bottom)) => top <= row < bottom))
   expect white == []
+}
+
+type ZoomPercent = Int where 10 <= it <= 500
+
+// A viewer rounds or blends each edge by itself, so the paper can show in a row that two stripes
+// share. A row that's wholly inside one stripe is safe in any viewer.
+test "at any zoom, each row of the screen in the flue is wholly inside some stripe" (
+  stretched: Stretched,
+  zoom: ZoomPercent,
+) {
+  section = each(stretched.sample.house().section(), stretched.section())
+  stripes = bars(draw(section), "cells")
+  for row in (140 * zoom).ceil_div(100)..640 * zoom / 100 {
+    (top, bottom) = (F64(100 * row) / F64(zoom), F64(100 * (row + 1)) / F64(zoom))
+    expect stripes.any(stripe => stripe.top <= top and bottom <= stripe.bottom)
+  }
 }
