@@ -56,6 +56,7 @@
 - With `--scale`, the key's ends are COLD and HOT, however near the dew point, and a wall beyond
   either takes that end's color. They're compared with the dew point before it's rounded for print.
   Like any printed temperature, a HOT above 1e14 °C can differ in its last digits.
+- The flue's shading is unbroken at any zoom.
 - With more than 500 cells, the chart joins them into steps up to two pixels tall. Each shows its
   coldest wall, and the line is still below the dew point just where the bands are.
 - With stretches, each is drawn with its own layers and labeled with its bore, liner, insulation and

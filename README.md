@@ -197,6 +197,8 @@ the check passes.
 - That the picture agrees with the cells. Tests read it back, and compare the shading, the bands'
   marks and labels, the labels of both axes, the curves, the dew point's line and the color key.
   They also compare each stretch's layers, air and label, and check that a thin band can be seen.
+- That the shading is unbroken, at zooms from 10% to 500%. That test goes by where the shapes are,
+  and not by a browser's pixels.
 - That `--scale` changes only the colors and the key. Tests compare the rest of the picture, byte
   for byte, with one that's drawn without it.
 - That each number on the key is the temperature of the color that it marks, and that its ends say

@@ -13,7 +13,6 @@ import ./surroundings
 import ./temperature { to_float }
 
 // The layout, in pixels. The flue's width isn't drawn to the same scale as its height.
-const page_height = 830.0
 const flue_top = 140.0
 const flue_bottom = 640.0
 const center = 200.0
@@ -23,6 +22,10 @@ const min_ring_width = 3.0
 const deposit_width = 9.0
 const band_label_height = 36.0
 const max_line_width = 860.0
+
+// This is a whole number of the screen's rows at the usual zooms, or Chromium would stretch the
+// picture to make it one.
+const page_height = 840.0
 
 // This makes a band at least 5 pixels tall.
 const thinnest_bands_per_flue = 100
@@ -196,9 +199,11 @@ fn rings(passage: Passage, heights: Axis) -> List<Html> {
 }
 
 // Neighbors of one color share a stripe, so a flue of many cells still makes a small file.
+// Stripes that only met would let the paper show between them at some zooms. So each goes on to the
+// flue's top, under those above it.
 fn stripes(section: Section, scale: Scale, heights: Axis) -> List<Html> {
   section.cells.chunks_by(cell => palette.css(scale.shade(cell.wall))).map(run => {
-    span = Span { bottom: run[0].span.bottom, top: run[run.size - 1].span.top }
+    span = Span { bottom: run[0].span.bottom, top: section.flue.height }
     color = palette.css(scale.shade(run[0].wall))
     bar(center - bore_radius, 2.0 * bore_radius, span, heights, color)
   })
