@@ -78,7 +78,7 @@ pub fn draw(section: Section, shared_scale: Scale? = none) -> Text {
 fn scale_for(section: Section) -> Scale {
   // No wall is off either end of the colors, and they turn from wet to dry at the dew point.
   claim every cell in section.cells { result.cold <= cell.wall <= result.hot }
-  claim result.dew_point == section.dew_point
+  claim result.is_drawable_at(section.dew_point)
 
   Scale.spanning(section.coldest_wall(), section.dew_point, section.hottest_wall())
 }
