@@ -42,9 +42,9 @@ Other slips, such as feet or °F, can't be told from true values, so check the u
 Many moisture meters show water over dry weight: their 25% is our 20%.
 
 The picture is SVG, so `--out` refuses a name that ends in .png, .jpg, .jpeg, .gif, .bmp, .tif,
-.tiff, .webp, .ppm or .pdf, in any mix of upper and lower case, and leaves a file of that name alone.
-Only the end of the name as it's typed counts, so `flue.png.svg` is accepted, and so is a link with
-another ending, wherever it leads.
+.tiff, .webp, .ppm or .pdf, in any mix of upper and lower case, and leaves a file of that name
+alone. Only the end of the name as it's typed counts, so `flue.png.svg` is accepted, and so is a
+link with another ending, wherever it leads.
 
 `--out` can also name a pipe. If it names standard output, as `--out /dev/stdout` does, the words go
 to standard error, so that they stay out of the picture. Closing that pipe early ends the command
@@ -115,10 +115,11 @@ from above, before and after relining:
 
 The first is wet from 5.5 m, and the second is dry. Both keys read "10.0 °C or colder", "43.5 °C"
 and "120.0 °C or hotter", and the stove pipe, whose wall starts at 78.8 °C, has the same colors in
-both. Without `--scale`, it's darkest red before and only orange after, as if relining had cooled it.
+both. Without `--scale`, it's darkest red before and only orange after, as if relining had cooled
+it.
 - COLD and HOT are each written and limited like `--outside`, and COLD has to be below HOT.
 - The darkest blue is COLD and the darkest red is HOT. A wall beyond either takes that end's color.
-  The key says "or colder" and "or hotter" even if no wall is, so that two pictures have the same key.
+  The key says "or colder" and "or hotter" even if no wall is, so that two keys always match.
 - The dew point stays pale and in the middle of the key, so it has to be between COLD and HOT. A
   scale that leaves it out is refused, since it would paint a wet wall red or a dry one blue. The
   message gives the dew point, which depends only on the moisture.

@@ -168,7 +168,7 @@ fn color_key(scale: Scale, is_shared: Bool, top: F64) -> Html {
 fn key_number(scale: Scale, swatch: Swatch, suffix: Str, top: F64, anchor: Literal) -> Html {
   x = key_x(swatch)
   label = celsius(key_wall(scale, swatch)) + suffix
-  baseline = top + if label.char_count() <= max_key_letters { 20.0 } else { 34.0 }
+  baseline = top + if label.char_count() <= max_key_letters { 20.0 } else { 38.0 }
   """
     <line x1="{x}" x2="{x}" y1="{top}" y2="{top + 6.0}" stroke="#33302b"/>
     <text x="{x}" y="{baseline}" text-anchor="{anchor}">{label}</text>
