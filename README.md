@@ -170,8 +170,8 @@ The answer:
 - The words aren't printed until the picture is saved, and the save writes only the picture's own
   bytes, each in its place. A successful save to standard output has printed all of it. That a file
   or another pipe gets all of it is only tested.
-- The picture is never saved under a name with one of the refused endings, and no other file is
-  saved. That all other names are accepted is only tested.
+- Nothing is saved under a name with one of the refused endings, though a link may lead to one. That
+  other names are accepted is only tested.
 - Accepted options get an answer, and the command doesn't crash, unless it can't save or print, it
   runs out of memory, or the check below fails.
 
