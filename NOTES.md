@@ -25,8 +25,8 @@
     flues.
 12. `--scale` changes only the colors and the key. The printed words, the bands' heights, and the
     chart's lines and axes are as they'd be without it.
-13. I get no answer for a `--scale` that isn't two valid temperatures, whose COLD isn't below its HOT,
-    or that doesn't have the dew point between its ends.
+13. I get no answer for a `--scale` that isn't two valid temperatures, whose COLD isn't below its
+    HOT, or that doesn't have the dew point between its ends.
 14. Every picture tells my customer what fire it's for, and that the flue can be wetter, in type no
     smaller than the key's. No labels meet or leave the page.
 15. A name that ends in .png, .jpg, .jpeg, .gif, .bmp, .tif, .tiff, .webp, .ppm or .pdf, in any mix

@@ -752,16 +752,20 @@ test "the picture doesn't replace a quote" with scenarios {
 
 test "each of the other formats' endings is refused, in any mix of cases" (capitals: u8)
     with scenarios {
-  ending = each("png", "jpg", "jpeg", "gif", "bmp", "tif", "tiff", "webp", "ppm", "pdf")
-  var name: Text = each(".", "./flue.svg.", "Müller.")
-  for at, letter in ending.bytes {
-    name.push_char(Char(if (capitals >> at) % 2 == 1 { letter.upper_ascii() } else { letter }))
-  }
-
+  set_time_limit(120s)
   with_tool(() => {
-    write_file(name, "the old file")
-    expect run_command("{clay} --out {name}") == not_svg
-    expect read_file(name) == "the old file" and read_file("flue.svg") is none
+    for ending in ["png", "jpg", "jpeg", "gif", "bmp", "tif", "tiff", "webp", "ppm", "pdf"] {
+      var mixed = ""
+      for at, letter in ending.bytes {
+        mixed.push_char(Char(if (capitals >> at) % 2 == 1 { letter.upper_ascii() } else { letter }))
+      }
+
+      for name in [".{mixed}", "./flue.svg.{mixed}", "Müller.{mixed}"] {
+        write_file(name, "the old file")
+        expect run_command("{clay} --out {name}") == not_svg
+        expect read_file(name) == "the old file" and read_file("flue.svg") is none
+      }
+    }
   })
 }
 
