@@ -1,15 +1,15 @@
 // These tests run the real main on a simulated machine.
 import server/scenarios { CommandResult, read_file, run_command, write_file }
 import ./cells { Meters }
+import ./command {
+  clay, clay_in_house, clay_in_house_answer, coldest, expect_refused, hottest, most, options_for,
+  saved_picture, stretches,
+}
 import ./drawn { elements, group }
 import ./model
-import ./samples { House, Reaches, Sample, Stretched }
+import ./samples { Reaches, Sample, Stretched }
 
 fn with_tool(scene: fn()) { scenarios.run(main, autostart: false, scene) }
-
-// An option that's repeated takes its last value, so a test can add to these to change one.
-const clay =
-  "--height 8 --diameter 150 --liner clay --insulation 0 --outside 0 --gas 200 --moisture 20"
 
 test "a wet flue prints its onset and its band" with scenarios {
   with_tool(() => {
@@ -142,14 +142,6 @@ test "a frost, wet wood or a smoldering fire each bring the onset down" with sce
   })
 }
 
-fn options_for(house: House) -> Text {
-  [
-    "--height {Meters.units(house.height)} --diameter {house.diameter} --liner {house.liner.name}",
-    "--insulation {house.insulation} --outside {house.outside} --gas {house.outside + house.rise}",
-    "--moisture {house.moisture} --burn-rate {house.burn_rate} --cell {house.cell_height}",
-  ].join(" ")
-}
-
 test "the command prints what a plain model does" (sample: Sample) with scenarios {
   house = sample.house()
   with_tool(() => {
@@ -158,18 +150,15 @@ test "the command prints what a plain model does" (sample: Sample) with scenario
   })
 }
 
-const most = "9223372036854775807"
-
 test "the ends of every option's range get an answer, in any combination" with scenarios {
   sizes = each("--height 0.001 --cell 1", "--height 100 --cell {most}")
   wall =
     "--diameter {each("50", most)} --insulation {each("0", most)} --liner {each("steel", "pumice")}"
   fire = "--moisture {each("1", "99.9")} --burn-rate {each("0.01", "92233720368547758.07")}"
-  (coldest, hottest) = ("-273.1", "922337203685477580.7")
   (outside, gas) = each((coldest, coldest), (coldest, hottest), (hottest, hottest))
   with_tool(() => {
     ran = run_command("{sizes} {wall} {fire} --outside {outside} --gas {gas}")
-    svg = read_file("flue.svg") else panic("no picture was saved")
+    svg = saved_picture()
     expect ran.exit_code == 0 and ran.stdout.contains("Condensation onset: ")
     expect ["NaN", "Infinity"].all(word => not ran.stdout.contains(word) and not svg.contains(word))
     if gas == coldest { expect ran.stdout.contains("onset: 0 m (cell 1 of 1)") }
@@ -177,46 +166,31 @@ test "the ends of every option's range get an answer, in any combination" with s
   })
 }
 
-test "an impossible value is refused" with scenarios {
+test "an impossible value, or a likely slip in units, is refused" with scenarios {
+  height = "--height: has to be above 0 m and at most 100 m"
+  bore = "--diameter: has to be at least 50 mm"
+  moisture = "--moisture: has to be at least 1% and below 100%"
   (change, message) = each(
-    ("--height 0", "--height: has to be above 0 m and at most 100 m"),
-    ("--height -8", "--height: has to be above 0 m and at most 100 m"),
+    ("--height -8", height),
+    ("--height 0", height),
+    ("--height 100.001", height),
+    ("--height 8000", height),  // This is in millimeters.
     ("--height 8.0001", "--height has to be a number with at most 3 decimal places"),
-    ("--diameter 0", "--diameter: has to be at least 50 mm"),
+    ("--diameter 0", bore),
+    ("--diameter 6", bore),  // This is in inches.
+    ("--diameter 49", bore),
+    ("--moisture -1", moisture),
+    ("--moisture 0.2", moisture),  // This is a fraction.
+    ("--moisture 0.9", moisture),
+    ("--moisture 100", moisture),
     ("--cell 0", "--cell: has to be at least 1 mm"),
     ("--insulation -1", "--insulation: can't be less than 0 mm"),
     ("--outside -273.2", "--outside: can't be below absolute zero"),
     ("--gas -0.1", "--gas can't be colder than --outside"),
-    ("--moisture 100", "--moisture: has to be at least 1% and below 100%"),
-    ("--moisture -1", "--moisture: has to be at least 1% and below 100%"),
     ("--burn-rate 0", "--burn-rate: has to be above 0 kg/h"),
   )
 
-  with_tool(() => {
-    expect run_command("{clay} {change}")
-      == CommandResult { exit_code: 2, stderr: "flue: {message} (see --help)\n" }
-  })
-}
-
-test "a slip in units is refused, and the old picture is left alone" with scenarios {
-  bore = "has to be at least 50 mm"
-  moisture = "has to be at least 1% and below 100%"
-  height = "has to be above 0 m and at most 100 m"
-  (option, value, message) = each(
-    ("--diameter", "6", bore),
-    ("--diameter", "49", bore),
-    ("--moisture", "0.2", moisture),
-    ("--moisture", "0.9", moisture),
-    ("--height", "8000", height),
-    ("--height", "100.001", height),
-  )
-
-  with_tool(() => {
-    write_file("flue.svg", "the old picture")
-    expect run_command("{clay} {option} {value}")
-      == CommandResult { exit_code: 2, stderr: "flue: {option}: {message} (see --help)\n" }
-    expect read_file("flue.svg") == "the old picture"
-  })
+  with_tool(() => expect_refused("{clay} {change}", message))
 }
 
 test "the picture goes to flue.svg, or where --out says" with scenarios {
@@ -249,27 +223,9 @@ test "a picture that can't be saved is an error" with scenarios {
   })
 }
 
-fn stretches(values: [Str]) -> Text { values.map(value => "--stretch {value}").join(" ") }
-
 test "a flue in a house is wet only from the loft up" with scenarios {
-  parts = stretches(["1.5,150,steel,0,20", "5.5,150,clay,0,18", "7,150,clay,0,5"])
   with_tool(() => {
-    expect run_command("{clay} {parts}") == CommandResult {
-      stdout: """
-        Flue: 8 m high, in 4 stretches
-        Fire: 2 kg of wood an hour at 20% moisture, 0.0 °C outside
-        Stretch 1: 0 m to 1.5 m, 150 mm bore, freestanding steel, no insulation, indoors at 20.0 °C, coldest wall 66.8 °C
-        Stretch 2: 1.5 m to 5.5 m, 150 mm bore, clay liner in brick, no insulation, indoors at 18.0 °C, coldest wall 44.3 °C
-        Stretch 3: 5.5 m to 7 m, 150 mm bore, clay liner in brick, no insulation, indoors at 5.0 °C, coldest wall 29.3 °C
-        Stretch 4: 7 m to 8 m, 150 mm bore, clay liner in brick, no insulation, outside, coldest wall 18.1 °C
-        Gas: 200.0 °C at the stove, 63.0 °C at the top
-        Coldest wall: 18.1 °C
-        Dew point: 43.5 °C
-        Condensation onset: 5.5 m (cell 56 of 80)
-        Wet band: 5.5 m to 8 m
-
-        """,
-    }
+    expect run_command(clay_in_house) == CommandResult { stdout: clay_in_house_answer }
   })
 }
 
@@ -415,7 +371,7 @@ test "in stretches, the command prints what a plain model does" (stretched: Stre
   })
 }
 
-test "a bad stretch is refused with its reason, and the old picture is left alone" with scenarios {
+test "a bad stretch is refused with its reason" with scenarios {
   five = "needs five values, TOP,BORE,LINER,INSULATION,AIR"
   air = "AIR has to be outside, or a number with at most 1 decimal place"
   (value, reason) = each(
@@ -443,31 +399,18 @@ test "a bad stretch is refused with its reason, and the old picture is left alon
     ("3,150,clay,0,50.1", "AIR can't be above 50 °C"),
   )
 
-  with_tool(() => {
-    write_file("flue.svg", "the old picture")
-    expect run_command("{clay} --outside 10 {stretches(["1.5,150,steel,0,20", value])}")
-      == CommandResult { exit_code: 2, stderr: "flue: --stretch number 2: {reason} (see --help)\n" }
-    expect read_file("flue.svg") == "the old picture"
-  })
+  parts = stretches(["1.5,150,steel,0,20", value])
+  with_tool(() => expect_refused("{clay} --outside 10 {parts}", "--stretch number 2: {reason}"))
 }
 
 test "the first stretch can't be colder than the outside either" with scenarios {
-  with_tool(() => {
-    expect run_command("{clay} --outside 10 --stretch 1.5,150,steel,0,9.9") == CommandResult {
-      exit_code: 2,
-      stderr: "flue: --stretch number 1: AIR can't be colder than --outside (see --help)\n",
-    }
-  })
+  message = "--stretch number 1: AIR can't be colder than --outside"
+  with_tool(() => expect_refused("{clay} --outside 10 --stretch 1.5,150,steel,0,9.9", message))
 }
 
 test "a ninth stretch is refused" with scenarios {
   parts = List.filled_by(9, i => "--stretch 0.{i + 1},150,clay,0,20").join(" ")
-  with_tool(() => {
-    expect run_command("{clay} {parts}") == CommandResult {
-      exit_code: 2,
-      stderr: "flue: --stretch can't be given more than 8 times (see --help)\n",
-    }
-  })
+  with_tool(() => expect_refused("{clay} {parts}", "--stretch can't be given more than 8 times"))
 }
 
 test "a stretch's values are written like the options that they stand for" with scenarios {
@@ -490,17 +433,15 @@ test "a stretch's values are written like the options that they stand for" with 
 
 test "the ends of a stretch's ranges get an answer, in any combination" with scenarios {
   build = "{each("50", most)},steel,{each("0", most)}"
-  parts = stretches(["0.001,{build},{each("-273.1", "50")}", "99.999,{build},outside"])
-  fire = "--gas {each("-273.1", "922337203685477580.7")} --burn-rate {each("0.01", "2000000")}"
+  parts = stretches(["0.001,{build},{each(coldest, "50")}", "99.999,{build},outside"])
+  fire = "--gas {each(coldest, hottest)} --burn-rate {each("0.01", "2000000")}"
   with_tool(() => {
-    ran = run_command("{clay} --height 100 --cell 7000 --outside -273.1 {fire} {parts}")
-    svg = read_file("flue.svg") else panic("no picture was saved")
+    ran = run_command("{clay} --height 100 --cell 7000 --outside {coldest} {fire} {parts}")
+    svg = saved_picture()
     expect ran.exit_code == 0 and ran.stdout.contains("Stretch 3: 99.999 m to 100 m, ")
     expect ["NaN", "Infinity"].all(word => not ran.stdout.contains(word) and not svg.contains(word))
   })
 }
-
-fn saved_picture() -> Text { read_file("flue.svg") else panic("no picture was saved") }
 
 fn key_numbers() -> Text {
   elements(group(saved_picture(), "key-numbers"), "text").map(number => number.text).join(", ")
@@ -518,31 +459,14 @@ fn cell_colors(cell_count: Int) -> List<Text> {
 }
 
 test "on one scale, a stove pipe has the same colors before and after relining" with scenarios {
-  pipe = "--stretch 1.5,150,steel,0,20"
-  stack = stretches(["5.5,150,clay,0,18", "7,150,clay,0,5"])
   relined = "--liner flexible --insulation 25 "
-    + stretches(["5.5,150,flexible,25,18", "7,150,flexible,25,5"])
+    + stretches(["1.5,150,steel,0,20", "5.5,150,flexible,25,18", "7,150,flexible,25,5"])
   with_tool(() => {
-    expect run_command("{clay} {pipe} {stack} --scale 10,120") == CommandResult {
-      stdout: """
-        Flue: 8 m high, in 4 stretches
-        Fire: 2 kg of wood an hour at 20% moisture, 0.0 °C outside
-        Stretch 1: 0 m to 1.5 m, 150 mm bore, freestanding steel, no insulation, indoors at 20.0 °C, coldest wall 66.8 °C
-        Stretch 2: 1.5 m to 5.5 m, 150 mm bore, clay liner in brick, no insulation, indoors at 18.0 °C, coldest wall 44.3 °C
-        Stretch 3: 5.5 m to 7 m, 150 mm bore, clay liner in brick, no insulation, indoors at 5.0 °C, coldest wall 29.3 °C
-        Stretch 4: 7 m to 8 m, 150 mm bore, clay liner in brick, no insulation, outside, coldest wall 18.1 °C
-        Gas: 200.0 °C at the stove, 63.0 °C at the top
-        Coldest wall: 18.1 °C
-        Dew point: 43.5 °C
-        Condensation onset: 5.5 m (cell 56 of 80)
-        Wet band: 5.5 m to 8 m
-
-        """,
-    }
-
+    expect run_command("{clay_in_house} --scale 10,120")
+      == CommandResult { stdout: clay_in_house_answer }
     expect key_numbers() == "10.0 °C or colder, 43.5 °C, 120.0 °C or hotter"
     old_colors = cell_colors(80)
-    expect run_command("{clay} {pipe} {relined} --scale 10,120") == CommandResult {
+    expect run_command("{clay} {relined} --scale 10,120") == CommandResult {
       stdout: """
         Flue: 8 m high, in 4 stretches
         Fire: 2 kg of wood an hour at 20% moisture, 0.0 °C outside
@@ -628,7 +552,7 @@ test "with a scale, the command prints what a plain model does, and shades by th
   })
 }
 
-test "a bad scale is refused with its reason, and the old picture is left alone" with scenarios {
+test "a bad scale is refused with its reason" with scenarios {
   two = "needs two values, COLD,HOT"
   number = "has to be a number with at most 1 decimal places"
   (value, reason) = each(
@@ -649,21 +573,14 @@ test "a bad scale is refused with its reason, and the old picture is left alone"
     ("0,43.5", "HOT has to be above the dew point, 43.5 °C"),
   )
 
-  with_tool(() => {
-    write_file("flue.svg", "the old picture")
-    expect run_command("{clay} --scale {value}")
-      == CommandResult { exit_code: 2, stderr: "flue: --scale: {reason} (see --help)\n" }
-    expect read_file("flue.svg") == "the old picture"
-  })
+  with_tool(() => expect_refused("{clay} --scale {value}", "--scale: {reason}"))
 }
 
 test "wetter wood can move the dew point off a scale, which is then refused" with scenarios {
+  message = "--scale: HOT has to be above the dew point, 46.8 °C"
   with_tool(() => {
     expect run_command("{clay} --scale 10,45").exit_code == 0
-    expect run_command("{clay} --moisture 30 --scale 10,45") == CommandResult {
-      exit_code: 2,
-      stderr: "flue: --scale: HOT has to be above the dew point, 46.8 °C (see --help)\n",
-    }
+    expect_refused("{clay} --moisture 30 --scale 10,45", message)
   })
 }
 
@@ -677,7 +594,6 @@ test "a scale's ends are written like --outside" with scenarios {
 }
 
 test "the widest scale gets an answer, for the coldest and the hottest flue" with scenarios {
-  (coldest, hottest) = ("-273.1", "922337203685477580.7")
   (outside, gas) = each((coldest, coldest), (coldest, hottest), (hottest, hottest))
   options = "{clay} --moisture {each("1", "99.9")} --outside {outside} --gas {gas}"
   with_tool(() => {
