@@ -1,5 +1,6 @@
 // Helpers for the tests that run the whole command, which are in main.tests and in the tests of
 // each option's module.
+import crc
 import server/scenarios { CommandResult, read_file, run_command, write_file }
 import ./cells { Meters }
 import ./samples { House }
@@ -44,6 +45,10 @@ pub fn options_for(house: House) -> Text {
 }
 
 pub fn saved_picture() -> Text { read_file("flue.svg") else panic("no picture was saved") }
+
+// A few tests record this, to notice any change to the picture. After one that you meant, look at
+// the new pictures and record their checksums.
+pub fn picture_checksum() -> u32 { crc.crc32(0, saved_picture()) }
 
 // A refusal gives its message and no answer, and leaves the old picture alone.
 pub fn expect_refused(options: Str, message: Str) {

@@ -1,7 +1,9 @@
 // These tests run the real main on a simulated machine. Those of --stretch, --scale and --out are
 // in stretch_option.tests, scale_option.tests and out_option.tests.
 import server/scenarios { CommandResult, read_file, run_command }
-import ./command { clay, coldest, expect_refused, hottest, most, options_for, saved_picture }
+import ./command {
+  clay, coldest, expect_refused, hottest, most, options_for, picture_checksum, saved_picture,
+}
 import ./drawn { elements }
 import ./model
 import ./samples { Sample }
@@ -39,8 +41,58 @@ test "a dry flue prints none" with scenarios {
 
 test "a band ends with the short top cell" with scenarios {
   with_tool(() => {
-    printed = run_command("{clay} --height 7.001 --cell 500").stdout
-    expect printed.ends_with("onset: 1.5 m (cell 4 of 15)\nWet band: 1.5 m to 7.001 m\n")
+    expect run_command("{clay} --height 7.001 --cell 500") == CommandResult {
+      stdout: """
+        Flue: 7.001 m high, 150 mm bore, clay liner in brick, no insulation
+        Fire: 2 kg of wood an hour at 20% moisture, 0.0 °C outside
+        Gas: 200.0 °C at the stove, 59.3 °C at the top
+        Coldest wall: 17.1 °C
+        Dew point: 43.5 °C
+        Condensation onset: 1.5 m (cell 4 of 15)
+        Wet band: 1.5 m to 7.001 m
+
+        """,
+    }
+
+    expect picture_checksum() == 0x7df87cbe
+  })
+}
+
+test "a cell that's taller than the flue is cut down to it" with scenarios {
+  with_tool(() => {
+    expect run_command("{clay} --cell 9000") == CommandResult {
+      stdout: """
+        Flue: 8 m high, 150 mm bore, clay liner in brick, no insulation
+        Fire: 2 kg of wood an hour at 20% moisture, 0.0 °C outside
+        Gas: 200.0 °C at the stove, 49.9 °C at the top
+        Coldest wall: 14.3 °C
+        Dew point: 43.5 °C
+        Condensation onset: 0 m (cell 1 of 1)
+        Wet band: 0 m to 8 m
+
+        """,
+    }
+
+    expect picture_checksum() == 0x62b03ef9
+  })
+}
+
+test "gas that's as cold as the outside wets the whole flue" with scenarios {
+  with_tool(() => {
+    expect run_command("{clay} --outside -5.3 --gas -5.3") == CommandResult {
+      stdout: """
+        Flue: 8 m high, 150 mm bore, clay liner in brick, no insulation
+        Fire: 2 kg of wood an hour at 20% moisture, -5.3 °C outside
+        Gas: -5.3 °C at the stove, -5.3 °C at the top
+        Coldest wall: -5.3 °C
+        Dew point: 43.5 °C
+        Condensation onset: 0 m (cell 1 of 80)
+        Wet band: 0 m to 8 m
+
+        """,
+    }
+
+    expect picture_checksum() == 0x65afac53
   })
 }
 
@@ -121,6 +173,27 @@ test "the bore and the liner each move the onset" with scenarios {
   (change, onset) = each(("--diameter 100", "1.4 m"), ("--liner pumice", "4.9 m"))
   with_tool(() => {
     expect run_command("{clay} {change}").stdout.contains("onset: {onset} (")
+  })
+}
+
+// README.md warns of this, since 4.4 pounds is 2 kg.
+test "a wet flue looks dry if its fire is given in pounds" with scenarios {
+  with_tool(() => {
+    expect run_command("{clay} --liner pumice") == CommandResult {
+      stdout: """
+        Flue: 8 m high, 150 mm bore, pumice liner in brick, no insulation
+        Fire: 2 kg of wood an hour at 20% moisture, 0.0 °C outside
+        Gas: 200.0 °C at the stove, 66.0 °C at the top
+        Coldest wall: 28.4 °C
+        Dew point: 43.5 °C
+        Condensation onset: 4.9 m (cell 50 of 80)
+        Wet band: 4.9 m to 8 m
+
+        """,
+    }
+
+    expect picture_checksum() == 0x99f90be8
+    expect run_command("{clay} --liner pumice --burn-rate 4.4").stdout.ends_with("onset: none\n")
   })
 }
 

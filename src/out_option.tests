@@ -35,6 +35,21 @@ test "a picture that can't be saved is an error" with scenarios {
   })
 }
 
+test "a command that fails saves nothing" with scenarios {
+  nine = List.filled_by(9, i => "--stretch {F64(i + 1) / 2.0},150,clay,0,20").join(" ")
+  (change, exit_code, reason) = each(
+    ("--gas -0.1", 2, "colder"),
+    (nine[..], 2, "more than 8 times"),
+    ("--out missing/flue.svg", 1, "couldn't save the picture"),
+  )
+
+  with_tool(() => {
+    ran = run_command("{clay} {change}")
+    expect ran.exit_code == exit_code and ran.stdout == "" and ran.stderr.contains(reason)
+    expect read_file("flue.svg") is none and read_file("missing/flue.svg") is none
+  })
+}
+
 // Which names are refused.
 
 const not_svg = CommandResult {

@@ -2,7 +2,7 @@
 import server/scenarios { CommandResult, run_command }
 import ./command {
   clay, clay_in_house, clay_in_house_answer, coldest, expect_refused, hottest, options_for,
-  saved_picture, stretches,
+  picture_checksum, saved_picture, stretches,
 }
 import ./drawn { elements, group }
 import ./main { with_tool }
@@ -74,6 +74,30 @@ test "the key says that its darkest blue may be a colder wall than its number" w
     expect key_numbers() == "30.0 °C or colder, 43.5 °C, 60.0 °C or hotter"
     expect ran == run_command(clay)
     expect key_numbers() == "14.3 °C, 43.5 °C, 63.5 °C"
+  })
+}
+
+test "on a scale, a flue in stretches can be dry above its band" with scenarios {
+  change = "--liner pumice --insulation 50 --gas 250 --cell 1000"
+  parts = stretches(["2,150,steel,50,20", "3,150,steel,0,outside"])
+  with_tool(() => {
+    expect run_command("{clay} {change} {parts} --scale 10,120") == CommandResult {
+      stdout: """
+        Flue: 8 m high, in 3 stretches
+        Fire: 2 kg of wood an hour at 20% moisture, 0.0 °C outside
+        Stretch 1: 0 m to 2 m, 150 mm bore, freestanding steel, 50 mm of insulation, indoors at 20.0 °C, coldest wall 169.8 °C
+        Stretch 2: 2 m to 3 m, 150 mm bore, freestanding steel, no insulation, outside, coldest wall 26.7 °C
+        Stretch 3: 3 m to 8 m, 150 mm bore, pumice liner in brick, 50 mm of insulation, outside, coldest wall 95.0 °C
+        Gas: 250.0 °C at the stove, 130.2 °C at the top
+        Coldest wall: 26.7 °C
+        Dew point: 43.5 °C
+        Condensation onset: 2 m (cell 3 of 8)
+        Wet band: 2 m to 3 m
+
+        """,
+    }
+
+    expect picture_checksum() == 0x05f1856f
   })
 }
 
