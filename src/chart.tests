@@ -1,4 +1,5 @@
-import ./drawn { elements, is_at }
+import ./drawn { elements, height_of, is_at, key_numbers, key_text, row_of }
+import ./expected
 import ./flue { Flue, Liner }
 import ./picture
 import ./samples { House, Reaches, Sample, Stretched, clay_flue, stretch, winter }
@@ -88,19 +89,18 @@ test "the dew point's line and label are at the dew point" (sample: Sample) {
 test "the lines pass through each cell's gas and wall" (sample: Sample) {
   house = sample.house()
   section = House { ..house, height: min(house.height, 500 * house.cell_height) }.section()
-  height = section.flue.height
   chart = chart_of(section)
   gas = drawn.named(chart.svg, "polyline", "gas").points()
   wall = drawn.named(chart.svg, "polyline", "wall").points()
   expect gas.size == section.cells.size + 1 and wall.size == 2 * section.cells.size
-  expect chart.shows(gas[0].0, F64(section.conditions.stove_gas)) and is_at(gas[0].1, 0, height)
+  expect chart.shows(gas[0].0, F64(section.conditions.stove_gas)) and is_at(gas[0].1, 0, section)
   for at, cell in section.cells {
     for ((x, y), temperature, millimeters) in [
       (gas[at + 1], cell.gas, cell.span.top),
       (wall[2 * at], cell.wall, cell.span.bottom),
       (wall[2 * at + 1], cell.wall, cell.span.top),
     ] {
-      expect chart.shows(x, temperature) and is_at(y, millimeters, height)
+      expect chart.shows(x, temperature) and is_at(y, millimeters, section)
     }
   }
 }
@@ -111,23 +111,14 @@ test "a step of many cells shows its coldest, and is at most two pixels tall" {
   corners = drawn.named(chart.svg, "polyline", "wall").points()
   var bottom = 0
   for step in corners.chunks(2) {
-    top = Int(((640.0 - step[1].1) / 500.0 * F64(section.flue.height)).round())
+    top = height_of(step[1].1, section.flue.height)
     coldest = section.cells[bottom..top].map(cell => cell.wall).min() else panic("an empty step")
-    expect is_at(step[0].1, bottom, section.flue.height) and step[0].1 - step[1].1 < 2.011
+    expect is_at(step[0].1, bottom, section) and step[0].1 - step[1].1 < 2.011
     expect step.all(((x, _)) => chart.shows(x, coldest))
     bottom = top
   }
 
   expect bottom == section.flue.height
-}
-
-// Returns the labels that begin with a temperature, from left to right.
-fn key_numbers(svg: Str) -> List<drawn.Element> {
-  elements(svg, "text")
-    .filter(
-      text => text.text.cut_text(" °C") is (number, some(_)) and number.to_float() is not none
-    )
-    .sorted_by(text => text.number("x"))
 }
 
 test "the key gives its cold end, the dew point and its hot end" {
@@ -137,7 +128,7 @@ test "the key gives its cold end, the dew point and its hot end" {
   )
 
   svg = picture.draw(Section(Flue { ..clay_flue, liner }, Conditions { ..winter, stove_gas }, 100))
-  expect key_numbers(svg).map(number => number.text).join(", ") == numbers
+  expect key_text(svg) == numbers
 }
 
 fn key_color_at(svg: Str, x: F64) -> Text? {
@@ -154,8 +145,7 @@ test "each number on the key is the temperature of the color that it marks" (
 ) {
   for section in [sample.house().section(), samples.any_section(flue, conditions)] {
     svg = picture.draw(section)
-    walls = section.cells.map(cell => cell.wall).sorted()
-    scale = Scale.spanning(walls[0], section.dew_point, walls[walls.size - 1])
+    scale = expected.own_scale(section)
     numbers = key_numbers(svg)
     expect numbers.size == 3
     for at, wall in [scale.cold, section.dew_point, scale.hot] {
@@ -182,9 +172,7 @@ fn expect_even_key(svg: Str, section: Section, scale: Scale) {
 
 test "the key runs evenly from each number to the next, and spans every wall" (sample: Sample) {
   section = sample.house().section()
-  walls = section.cells.map(cell => cell.wall).sorted()
-  scale = Scale.spanning(walls[0], section.dew_point, walls[walls.size - 1])
-  expect_even_key(picture.draw(section), section, scale)
+  expect_even_key(picture.draw(section), section, expected.own_scale(section))
 }
 
 test "a shared scale's key runs from its darkest blue to its darkest red, whatever the flue" (
@@ -210,9 +198,9 @@ test "every wall is within what the key says, from its first label to its last" 
   stretched: Stretched,
   reaches: Reaches,
 ) {
-  section = each(stretched.sample.house().section(), stretched.section())
+  section = stretched.each_section()
   shared_scale: Scale? = each(none, some(reaches.scale(section.dew_point)))
-  labels = elements(drawn.group(picture.draw(section, shared_scale), "key-numbers"), "text")
+  labels = key_numbers(picture.draw(section, shared_scale))
   (cold, hot) = (labels[0], labels[2])
   for cell in section.cells {
     expect cold.text.ends_with(" or colder") or cell.wall > cold.amount(" °C") - 0.051
@@ -251,9 +239,10 @@ fn crossing(svg: Str) -> F64? {
 }
 
 test "the wall crosses the dew point at the onset, even with 1 mm cells" {
-  svg = picture.draw(Section(clay_flue, winter, 1))
+  section = Section(clay_flue, winter, 1)
+  svg = picture.draw(section)
   expect svg.contains("Condensation starts 1.606 m above the stove")
-  expect crossing(svg) is some(y) and is_at(y, 1606, 8000)
+  expect crossing(svg) is some(y) and is_at(y, 1606, section)
 }
 
 type FineCell = Int where 1 <= it <= 30
@@ -298,11 +287,11 @@ test "in stretches, the wall's line is below the dew point just where the cells 
   for step in corners.chunks(2) {
     (x, y) = step[1]
     last = section.cells.partition_point(cell => {
-      640.0 - 500.0 * F64(cell.span.top) / F64(section.flue.height) > y + 0.006
+      row_of(cell.span.top, section.flue.height) > y + 0.006
     })
 
     run = section.cells[first..=last]
-    expect is_at(step[0].1, run[0].span.bottom, section.flue.height)
+    expect is_at(step[0].1, run[0].span.bottom, section)
     expect chart.shows(x, run.map(cell => cell.wall).min() else panic("an empty step"))
 
     // A wall within a hundredth of a pixel of the dew point is drawn on its line.

@@ -1,4 +1,5 @@
 // Reads shapes and words back out of a saved picture.
+import ./section { Section }
 
 // An element's text is what comes before its first child.
 pub data Element { attributes: Text, text: Text }
@@ -44,7 +45,47 @@ pub fn Element.points(self) -> List<(F64, F64)> {
 
 fn parse(text: Str) -> F64 { text.to_float() else panic("{text} isn't a number") }
 
-// Says that a row of pixels is this far up a flue, to within the picture's rounding.
-pub fn is_at(pixel: F64, millimeters: Int, flue_height: Int) -> Bool {
-  (pixel - (640.0 - 500.0 * F64(millimeters) / F64(flue_height))).abs() < 0.011
+pub data Bar { top: F64, bottom: F64, fill: Text }
+
+// Reads back the rectangles of one group.
+pub fn bars(svg: Str, id: Str) -> List<Bar> {
+  elements(group(svg, id), "rect").map(rect => {
+    top = rect.number("y")
+    Bar { top, bottom: top + rect.number("height"), fill: rect.get("fill") }
+  })
+}
+
+// Returns the key's numbers from left to right. No other label may begin with a temperature.
+pub fn key_numbers(svg: Str) -> List<Element> {
+  numbers = elements(group(svg, "key-numbers"), "text")
+  temperatures = elements(svg, "text").filter(text => {
+    text.text.cut_text(" °C") is (number, some(_)) and number.to_float() is not none
+  })
+
+  expect numbers == temperatures.sorted_by(text => text.number("x"))
+  numbers
+}
+
+// Returns the key's numbers as one line, such as "14.3 °C, 43.5 °C, 63.5 °C".
+pub fn key_text(svg: Str) -> Text { key_numbers(svg).map(number => number.text).join(", ") }
+
+// The rows of pixels that every flue runs between. The tests keep their own copy, so that they
+// notice if the picture moves.
+pub const top_row = 140.0
+pub const bottom_row = 640.0
+pub const flue_rows = bottom_row - top_row
+
+// Returns the row of pixels that's this far up a flue.
+pub fn row_of(millimeters: Int, flue_height: Int) -> F64 {
+  bottom_row - flue_rows * F64(millimeters) / F64(flue_height)
+}
+
+// Returns how far up a flue a row of pixels is, to the nearest millimeter.
+pub fn height_of(row: F64, flue_height: Int) -> Int {
+  Int(((bottom_row - row) / flue_rows * F64(flue_height)).round())
+}
+
+// Says that a row of pixels is this far up the flue, to within the picture's rounding.
+pub fn is_at(row: F64, millimeters: Int, section: Section) -> Bool {
+  (row - row_of(millimeters, section.flue.height)).abs() < 0.011
 }

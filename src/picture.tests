@@ -1,40 +1,11 @@
 import ./combustion { BurnRate }
-import ./drawn { elements, group }
+import ./drawn { Bar, bars, bottom_row, elements, flue_rows, group, is_at, top_row }
+import ./expected { in_meters, wet_spans }
 import ./flue { Flue }
 import ./samples {
   Reaches, Sample, Stretched, clay_flue, hot_fire, insulated_flue, twice_wet_flue, winter,
 }
 import ./temperature { Celsius }
-
-data Bar { top: F64, bottom: F64, fill: Text }
-
-// Reads back the rectangles of one group.
-fn bars(svg: Str, id: Str) -> List<Bar> {
-  elements(group(svg, id), "rect").map(rect => {
-    top = rect.number("y")
-    Bar { top, bottom: top + rect.number("height"), fill: rect.get("fill") }
-  })
-}
-
-fn is_at(pixel: F64, millimeters: Int, section: Section) -> Bool {
-  drawn.is_at(pixel, millimeters, section.flue.height)
-}
-
-// Returns the heights that each run of wet cells is between, without looking at the bands.
-fn wet_spans(section: Section) -> List<Span> {
-  section.cells
-    .chunks_by(cell => cell.wall < section.dew_point)
-    .filter(run => run[0].wall < section.dew_point)
-    .map(run => Span { bottom: run[0].span.bottom, top: run[run.size - 1].span.top })
-}
-
-// Returns the heights that the wet cells run between, without looking at the bands.
-fn wet_span(section: Section) -> Span? {
-  wet = section.cells.filter(cell => cell.wall < section.dew_point)
-  Span { bottom: (try wet.first()).span.bottom, top: (try wet.last()).span.top }
-}
-
-fn in_meters(millimeters: Int) -> Text { "{F64(millimeters) / 1000.0} m" }
 
 test "the headline gives the answer" {
   expect draw(Section(clay_flue, winter, 100)).contains(">Condensation starts 1.6 m above the")
@@ -43,16 +14,16 @@ test "the headline gives the answer" {
 }
 
 test "the headline and the title agree with the cells" (stretched: Stretched) {
-  section = each(stretched.sample.house().section(), stretched.section())
+  section = stretched.each_section()
   svg = draw(section)
-  expected = match wet_span(section) {
+  words = match wet_spans(section).first() {
     none => "No condensation in a steady fire, once the flue is warm"
     some(wet) if wet.bottom == 0 => "Condensation starts at the bottom of the flue"
     some(wet) => "Condensation starts {in_meters(wet.bottom)} above the stove"
   }
 
-  expect elements(svg, "text")[0].text == expected
-  expect drawn.between(svg, "<title>", "</title>") == expected
+  expect elements(svg, "text")[0].text == words
+  expect drawn.between(svg, "<title>", "</title>") == words
 }
 
 test "the heading says what was entered" {
@@ -109,10 +80,8 @@ fn expect_shading(svg: Str, section: Section, scale: Scale) {
 }
 
 test "the stripes fill the flue, and each cell has its wall's color" (stretched: Stretched) {
-  section = each(stretched.sample.house().section(), stretched.section())
-  walls = section.cells.map(cell => cell.wall).sorted()
-  scale = Scale.spanning(walls[0], section.dew_point, walls[walls.size - 1])
-  expect_shading(draw(section), section, scale)
+  section = stretched.each_section()
+  expect_shading(draw(section), section, expected.own_scale(section))
 }
 
 test "a shared scale shades every flue alike" (stretched: Stretched, reaches: Reaches) {
@@ -136,7 +105,7 @@ fn without_colors(svg: Str) -> Text {
 }
 
 test "a shared scale changes only the colors and the key" (stretched: Stretched, reaches: Reaches) {
-  section = each(stretched.sample.house().section(), stretched.section())
+  section = stretched.each_section()
   expect without_colors(draw(section, reaches.scale(section.dew_point)))
     == without_colors(draw(section))
 }
@@ -144,11 +113,11 @@ test "a shared scale changes only the colors and the key" (stretched: Stretched,
 test "the marks cover exactly the wet cells" (sample: Sample) {
   section = sample.house().section()
   marks = bars(draw(section), "bands")
-  wet = section.cells.filter(cell => cell.wall < section.dew_point)
+  wet = wet_spans(section)
   expect marks.is_empty() == wet.is_empty()
   for mark in marks {
-    expect is_at(mark.bottom, wet[0].span.bottom, section)
-    expect is_at(mark.top, wet[wet.size - 1].span.top, section)
+    expect is_at(mark.bottom, wet[0].bottom, section)
+    expect is_at(mark.top, wet[wet.size - 1].top, section)
   }
 }
 
@@ -157,8 +126,8 @@ test "a band's label gives its heights, and its line is where it starts" (sample
   marks = group(draw(section), "bands")
   words = elements(marks, "tspan").map(tspan => tspan.text)
   lines = elements(marks, "line")
-  wet = wet_span(section) else {
-    expect words.is_empty() and lines.is_empty()
+  [wet] = wet_spans(section) else {
+    expect wet_spans(section).is_empty() and words.is_empty() and lines.is_empty()
     return
   }
 
@@ -182,11 +151,15 @@ test "a band is a dark deposit on both faces of the bore, over the shading" {
   expect drawn.between(svg, "<g id=\"cells\"", "</svg>").contains("<g id=\"bands\"")
 }
 
-test "the rings are drawn outward from the bore, on both sides" {
-  rects = elements(group(draw(Section(insulated_flue, winter, 100)), "rings"), "rect")
+// Returns each ring's left edge, width and fill.
+fn layers(svg: Str) -> List<Text> {
+  elements(group(svg, "rings"), "rect")
+    .map(rect => "{rect.get("x")}+{rect.get("width")} {rect.get("fill")}")
+}
 
+test "the rings are drawn outward from the bore, on both sides" {
   // The wall's 175 mm are squeezed into 56 pixels.
-  expect rects.map(rect => "{rect.get("x")}+{rect.get("width")} {rect.get("fill")}") == [
+  expect layers(draw(Section(insulated_flue, winter, 100))) == [
     "150+8 #9a9a94",
     "242+8 #9a9a94",
     "134+16 url(#wool)",
@@ -275,7 +248,7 @@ test "a thin band at the top doesn't write over the dew point's label" {
 test "every label is on the page, and clear of the others" (sample: Sample) {
   whole = sample.house().section()
   expect_clear_labels(whole)
-  if wet_span(Section(whole.flue, whole.conditions, 1)) is some(wet) {
+  if wet_spans(Section(whole.flue, whole.conditions, 1)).first() is some(wet) {
     expect_clear_labels(Section(Flue { ..whole.flue, height: wet.bottom + 1 }, whole.conditions, 1))
   }
 }
@@ -326,11 +299,6 @@ test "in stretches, the heading gives no build, and each stretch's label gives i
     "4 m to 6.55 m, indoors at 10.5 °C / 200 mm bore, clay liner in brick / no insulation",
     "6.55 m to 8 m, outside / 225 mm bore, clay liner in brick / no insulation",
   ]
-}
-
-fn layers(svg: Str) -> List<Text> {
-  elements(group(svg, "rings"), "rect")
-    .map(rect => "{rect.get("x")}+{rect.get("width")} {rect.get("fill")}")
 }
 
 test "each stretch has the layers of a flue that's built like it, between its own heights" (
@@ -398,9 +366,9 @@ fn expect_marked_bands(section: Section) {
 
     // The deposits cover the band, and only reach past it as far as it takes to be seen.
     (bottom, top) = (ends[0].number("y1"), ends[2].number("y1"))
-    millimeter = 500.0 / F64(section.flue.height)
+    millimeter = flue_rows / F64(section.flue.height)
     for mark in shown[3 * at..3 * at + 3] {
-      expect 140.0 <= mark.top <= top and bottom - 0.001 < mark.bottom < 640.001
+      expect top_row <= mark.top <= top and bottom - 0.001 < mark.bottom < bottom_row + 0.001
       expect 4.98 < mark.bottom - mark.top < max(bottom - top, 5.0 + millimeter) + 0.02
     }
 
@@ -449,7 +417,7 @@ test "every picture says what fire it's for, and that the flue can be wetter" (
   stretched: Stretched,
   reaches: Reaches,
 ) {
-  section = each(stretched.sample.house().section(), stretched.section())
+  section = stretched.each_section()
   shared_scale: Scale? = each(none, some(reaches.scale(section.dew_point)))
   svg = draw(section, shared_scale)
   all = labels(svg)
@@ -471,7 +439,7 @@ test "every picture says what fire it's for, and that the flue can be wetter" (
 
 // A viewer may show black where there's no paper, and the words are dark.
 test "the paper reaches the bottom of the page, in the margin too" (stretched: Stretched) {
-  section = each(stretched.sample.house().section(), stretched.section())
+  section = stretched.each_section()
   svg = draw(section)
   sheets = elements(svg, "rect").filter(rect => rect.has("fill", "#fff"))
   expect sheets.size == if section.flue.lower.is_empty() { 1 } else { 2 }
@@ -488,7 +456,7 @@ test "at 125%, no row of a 10.1 m flue is left white" {
   })
 
   white = List
-    .filled_by(625, i => F32(175 + i))
+    .filled_by(Int(1.25 * flue_rows), i => F32(Int(1.25 * top_row) + i))
     .filter(row => not painted.any(((top, bottom)) => top <= row < bottom))
   expect white == []
 }
@@ -501,9 +469,9 @@ test "at any zoom, each row of the screen in the flue is wholly inside some stri
   stretched: Stretched,
   zoom: ZoomPercent,
 ) {
-  section = each(stretched.sample.house().section(), stretched.section())
+  section = stretched.each_section()
   stripes = bars(draw(section), "cells")
-  for row in (140 * zoom).ceil_div(100)..640 * zoom / 100 {
+  for row in (Int(top_row) * zoom).ceil_div(100)..Int(bottom_row) * zoom / 100 {
     (top, bottom) = (F64(100 * row) / F64(zoom), F64(100 * (row + 1)) / F64(zoom))
     expect stripes.any(stripe => stripe.top <= top and bottom <= stripe.bottom)
   }

@@ -138,6 +138,11 @@ pub fn Stretched.lower(self) -> List<Stretch> {
 
 pub fn Stretched.section(self) -> section.Section { @sample.house().section(@lower()) }
 
+// Runs the test twice: on the house's flue without its lower stretches, and then with them.
+pub fn Stretched.each_section(self) -> section.Section {
+  each(@sample.house().section(), @section())
+}
+
 type Reach = Int where 0 <= it <= 2500
 
 // The ends of a scale, as how many more tenths of a degree each is from the dew point than it has

@@ -4,24 +4,19 @@ import ./command {
   clay, clay_in_house, clay_in_house_answer, coldest, expect_refused, hottest, options_for,
   picture_checksum, saved_picture, stretches,
 }
-import ./drawn { elements, group }
+import ./drawn { bars, key_text, row_of }
 import ./main { with_tool }
 import ./model
 import ./picture
 import ./samples { Reaches, Sample }
 
-fn key_numbers() -> Text {
-  elements(group(saved_picture(), "key-numbers"), "text").map(number => number.text).join(", ")
-}
-
 // Returns the saved picture's color at the middle of each 100 mm cell, from the stove up.
 fn cell_colors(cell_count: Int) -> List<Text> {
-  stripes = elements(group(saved_picture(), "cells"), "rect")
+  stripes = bars(saved_picture(), "cells")
   List.filled_by(cell_count, cell => {
-    y = 640.0 - 500.0 * (F64(cell) + 0.5) / F64(cell_count)
-    stripe = stripes.last_where(rect => 0.0 < y - rect.number("y") < rect.number("height"))
-      else panic("a cell isn't shaded")
-    stripe.get("fill")
+    y = row_of(100 * cell + 50, 100 * cell_count)
+    stripe = stripes.last_where(bar => bar.top < y < bar.bottom) else panic("a cell isn't shaded")
+    stripe.fill
   })
 }
 
@@ -33,7 +28,7 @@ test "on one scale, a stove pipe has the same colors before and after relining" 
   with_tool(() => {
     expect run_command("{clay_in_house} --scale 10,120")
       == CommandResult { stdout: clay_in_house_answer }
-    expect key_numbers() == "10.0 °C or colder, 43.5 °C, 120.0 °C or hotter"
+    expect key_text(saved_picture()) == "10.0 °C or colder, 43.5 °C, 120.0 °C or hotter"
     old_colors = cell_colors(80)
     expect run_command("{clay} {relined} --scale 10,120") == CommandResult {
       stdout: """
@@ -51,7 +46,7 @@ test "on one scale, a stove pipe has the same colors before and after relining" 
         """,
     }
 
-    expect key_numbers() == "10.0 °C or colder, 43.5 °C, 120.0 °C or hotter"
+    expect key_text(saved_picture()) == "10.0 °C or colder, 43.5 °C, 120.0 °C or hotter"
     new_colors = cell_colors(80)
     expect new_colors[..15] == old_colors[..15] and new_colors[15] != old_colors[15]
   })
@@ -71,9 +66,9 @@ test "the key says that its darkest blue may be a colder wall than its number" w
   with_tool(() => {
     ran = run_command("{clay} --scale 30,60")
     expect ran.stdout.contains("Coldest wall: 14.3 °C\n") and cell_colors(80)[79] == "#1f4788"
-    expect key_numbers() == "30.0 °C or colder, 43.5 °C, 60.0 °C or hotter"
+    expect key_text(saved_picture()) == "30.0 °C or colder, 43.5 °C, 60.0 °C or hotter"
     expect ran == run_command(clay)
-    expect key_numbers() == "14.3 °C, 43.5 °C, 63.5 °C"
+    expect key_text(saved_picture()) == "14.3 °C, 43.5 °C, 63.5 °C"
   })
 }
 
@@ -134,7 +129,7 @@ test "a scale can begin with a minus sign, and keeps its decimals" with scenario
         """,
     }
 
-    expect key_numbers() == "-20.5 °C or colder, 46.8 °C, 150.5 °C or hotter"
+    expect key_text(saved_picture()) == "-20.5 °C or colder, 46.8 °C, 150.5 °C or hotter"
   })
 }
 
@@ -153,7 +148,7 @@ test "a scale can end within 20 °C of the dew point" with scenarios {
         """,
     }
 
-    expect key_numbers() == "30.0 °C or colder, 43.5 °C, 60.0 °C or hotter"
+    expect key_text(saved_picture()) == "30.0 °C or colder, 43.5 °C, 60.0 °C or hotter"
   })
 }
 
@@ -163,7 +158,7 @@ test "the widest scale gets an answer, for the coldest and the hottest flue" wit
   with_tool(() => {
     plain = run_command(options)
     expect run_command("{options} --scale {coldest},{hottest}") == plain and plain.exit_code == 0
-    expect key_numbers().starts_with("-273.1 °C or colder, ")
+    expect key_text(saved_picture()).starts_with("-273.1 °C or colder, ")
     expect ["NaN", "Infinity"].all(word => not saved_picture().contains(word))
   })
 }
