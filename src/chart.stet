@@ -1,20 +1,18 @@
 // Draws the temperatures against height, beside the flue, with a key to the wall's colors.
 import markup
 import ./axis { Axis }
+import ./layout { chart_left, chart_right }
 import ./palette { Scale }
 import ./report { celsius }
 import ./section { Cell, Section }
 import ./temperature { to_float }
 
-// The layout, in pixels.
-const left = 470.0
-const right = 870.0
-const page_right = 900.0
+// This is in pixels.
 const dew_label_width = 124.0
 
 // The key has one swatch for the dew point, and this many on each side of it.
 const swatches_per_side = 50
-const swatch_width = (right - left) / F64(2 * swatches_per_side)
+const swatch_width = (chart_right - chart_left) / F64(2 * swatches_per_side)
 
 // A longer label at an end of the key would meet the dew point's, so it goes a line lower.
 const max_key_letters = 23
@@ -49,16 +47,16 @@ pub fn draw(
       <polyline id="gas" stroke="#b3261e" points="{gas_points(section, steps, degrees, heights)}"/>
       <polyline id="wall" stroke="#33302b" points="{wall_points(steps, degrees, heights)}"/>
     </g>
-    {legend(heights.start + 46.0)}
-    {color_key(shading, is_shared, heights.start + 86.0)}
+    {legend(layout.legend_baseline)}
+    {color_key(shading, is_shared, layout.key_top)}
     """
 }
 
 // Keeps the dew point's label on the page, and clear of a band's, which may be just left of the
 // chart.
 fn dew_label_anchor(x: F64) -> Literal {
-  if x - dew_label_width / 2.0 < left { return "start" }
-  if x + dew_label_width / 2.0 > page_right { "end" } else { "middle" }
+  if x - dew_label_width / 2.0 < chart_left { return "start" }
+  if x + dew_label_width / 2.0 > layout.page_width { "end" } else { "middle" }
 }
 
 // Spans the gas as well as every color of the scale.
@@ -73,7 +71,7 @@ fn temperature_axis(section: Section, scale: Scale) -> Axis {
   prove low >= -1000
   prove high <= 2_000_000_000_000_000_000
   prove low < high
-  Axis { low, high, start: left, end: right }
+  Axis { low, high, start: chart_left, end: chart_right }
 }
 
 fn temperature_labels(degrees: Axis, heights: Axis) -> List<Html> {
@@ -133,10 +131,10 @@ fn wall_points(steps: [Cell], degrees: Axis, heights: Axis) -> Text {
 
 fn legend(y: F64) -> Html {
   """
-    <path d="M{left} {y - 4.0}h24" stroke="#b3261e" stroke-width="2"/>
-    <text x="{left + 30.0}" y="{y}">Flue gas</text>
-    <path d="M{left + 110.0} {y - 4.0}h24" stroke="#33302b" stroke-width="2"/>
-    <text x="{left + 140.0}" y="{y}">Inner wall</text>
+    <path d="M{chart_left} {y - 4.0}h24" stroke="#b3261e" stroke-width="2"/>
+    <text x="{chart_left + 30.0}" y="{y}">Flue gas</text>
+    <path d="M{chart_left + 110.0} {y - 4.0}h24" stroke="#33302b" stroke-width="2"/>
+    <text x="{chart_left + 140.0}" y="{y}">Inner wall</text>
     """
 }
 
@@ -155,7 +153,7 @@ fn color_key(scale: Scale, is_shared: Bool, top: F64) -> Html {
   // A wall may be beyond a shared scale. Its key says so even if none is, so that two keys match.
   (or_colder, or_hotter) = if is_shared { (" or colder", " or hotter") } else { ("", "") }
   """
-    <text x="{left}" y="{top - 8.0}">The flue is shaded by its inner wall, in these colors:</text>
+    <text x="{chart_left}" y="{top - 8.0}">The flue is shaded by its inner wall, in these colors:</text>
     <g id="key" shape-rendering="crispEdges">{swatches}</g>
     <g id="key-numbers">
       {key_number(scale, -swatches_per_side, or_colder, top + 14.0, "start")}
@@ -176,7 +174,9 @@ fn key_number(scale: Scale, swatch: Swatch, suffix: Str, top: F64, anchor: Liter
 }
 
 // Returns the middle of a swatch.
-fn key_x(swatch: Swatch) -> F64 { (left + right) / 2.0 + F64(swatch) * swatch_width }
+fn key_x(swatch: Swatch) -> F64 {
+  (chart_left + chart_right) / 2.0 + F64(swatch) * swatch_width
+}
 
 // Returns the temperature that a swatch stands for.
 fn key_wall(scale: Scale, swatch: Swatch) -> F64 {

@@ -30,9 +30,9 @@ test "both lines and the dew point stay on the chart" (house: House, stretched: 
   for section in [house.section(), stretched.section()] {
     scale = Scale.spanning(section.coldest_wall(), section.dew_point, section.hottest_wall())
     axis = temperature_axis(section, scale)
-    expect left < axis.pixel(section.dew_point) < right
+    expect chart_left < axis.pixel(section.dew_point) < chart_right
     for cell in section.cells {
-      expect left <= axis.pixel(cell.wall) <= axis.pixel(cell.gas) <= right
+      expect chart_left <= axis.pixel(cell.wall) <= axis.pixel(cell.gas) <= chart_right
     }
   }
 }

@@ -5,6 +5,10 @@ import ./axis { Axis }
 import ./cells { Span }
 import ./chart
 import ./flue { Material }
+import ./layout {
+  band_bar_left, band_bar_right, band_bar_width, bore_left, bore_right, bore_width, chart_left,
+  chart_right, flue_center, grid_left, page_height, page_width,
+}
 import ./palette { Scale }
 import ./passages { Passage }
 import ./report { celsius, meters }
@@ -12,26 +16,15 @@ import ./section { Section }
 import ./surroundings
 import ./temperature { to_float }
 
-// The layout, in pixels. The flue's width isn't drawn to the same scale as its height.
-const flue_top = 140.0
-const flue_bottom = 640.0
-const center = 200.0
-const bore_radius = 42.0
-const max_wall_width = 56.0
+// These are in pixels.
 const min_ring_width = 3.0
 const deposit_width = 9.0
-const band_label_height = 36.0
-const max_line_width = 860.0
-
-// This is a whole number of the screen's rows at the usual zooms, or Chromium would stretch the
-// picture to make it one.
-const page_height = 840.0
 
 // This makes a band at least 5 pixels tall.
 const thinnest_bands_per_flue = 100
 
 // An average letter is no wider than this share of its font's size.
-const letter_width = 0.55
+const letter_share_of_font = 0.55
 
 // The walls are shaded by `shared_scale`, or without one by a scale that spans them.
 pub fn draw(section: Section, shared_scale: Scale? = none) -> Text {
@@ -47,11 +40,11 @@ pub fn draw(section: Section, shared_scale: Scale? = none) -> Text {
     identical(for_axis, scale_for(section)) and identical(for_key, shading)
   }
 
-  heights = Axis { low: 0, high: section.flue.height, start: flue_bottom, end: flue_top }
+  heights = layout.heights(section.flue.height)
   own_scale = scale_for(section)
   scale = shared_scale else own_scale
   margin = surroundings.margin(section)
-  (left, width) = (0.0 - margin, 900.0 + margin)
+  (left, width) = (0.0 - margin, page_width + margin)
   walls = section.passages.flat_map(passage => rings(passage, heights))
   picture: Html = """
     <svg xmlns="http://www.w3.org/2000/svg" width="{width}" height="{page_height}"
@@ -59,15 +52,15 @@ pub fn draw(section: Section, shared_scale: Scale? = none) -> Text {
       font-family="Helvetica, Arial, sans-serif" font-size="13" fill="#33302b">
     <title>{headline(section)}</title>
     {patterns}
-    <rect width="900" height="{page_height}" fill="#fff"/>{surroundings.paper(margin, page_height)}
-    {heading(section, left + 30.0)}
+    <rect width="{page_width}" height="{page_height}" fill="#fff"/>{surroundings.paper(margin, page_height)}
+    {heading(section, left + layout.caption_indent)}
     {height_labels(heights)}{surroundings.draw(section, heights)}
     {stove}
     <g id="rings">{walls}</g>
     <g id="cells" shape-rendering="crispEdges">{stripes(section, scale, heights)}</g>
     {chart.draw(section, own_scale, scale, heights, is_shared: shared_scale is not none)}
     <g id="bands">{band_marks(section, scale, heights)}</g>
-    {warning(left + 30.0)}
+    {warning(left + layout.caption_indent)}
     </svg>
 
     """
@@ -113,7 +106,8 @@ fn heading(section: Section, x: F64) -> Html {
     + "burning {F64(conditions.burn_rate)} kg of wood an hour at {F64(conditions.moisture)}% moisture"
 
   // Very long numbers get smaller type, to keep the line on the page.
-  fire_size = min(14.0, (max_line_width / (letter_width * F64(fire.char_count()))).floor())
+  fire_size =
+    min(14.0, (layout.max_caption_width / (letter_share_of_font * F64(fire.char_count()))).floor())
   """
     <text x="{x}" y="46" font-size="24" font-weight="bold">{headline(section)}</text>
     <text x="{x}" y="72" font-size="14">{report.describe(section.flue)}</text>
@@ -135,8 +129,8 @@ fn height_labels(heights: Axis) -> List<Html> {
   heights.ticks().map(height => {
     y = heights.pixel(F64(height))
     """
-      <line x1="84" x2="870" y1="{y}" y2="{y}" stroke="#e4e1da"/>
-      <text x="78" y="{y}" dy="4" text-anchor="end">{meters(height)}</text>
+      <line x1="{grid_left}" x2="{chart_right}" y1="{y}" y2="{y}" stroke="#e4e1da"/>
+      <text x="{layout.height_labels_right}" y="{y}" dy="4" text-anchor="end">{meters(height)}</text>
       """
   })
 }
@@ -155,7 +149,7 @@ const patterns: Html = """
   """
 
 const stove: Html = """
-  <g transform="translate({center} {flue_bottom})">
+  <g transform="translate({flue_center} {layout.flue_bottom})">
     <path d="M-48 0h96v10h22v8h-6v72h-8v12h-10v-12h-92v12h-10v-12h-8v-72h-6v-8h22z"/>
     <rect x="-44" y="28" width="88" height="50" rx="6" fill="#17120e"/>
     <path d="M-2 72c-30 0-24-18-16-26c1 6 4 8 6 8c0-9 4-16 12-21c0 12 10 13 11 20c2-2 4-5 4-8c9 10 10 27-17 27z"
@@ -178,14 +172,14 @@ fn rings(passage: Passage, heights: Axis) -> List<Html> {
   top = heights.pixel(F64(passage.span.top))
   height = (heights.pixel(F64(passage.span.bottom)) - top).round_to(2)
   pixels_per_mm = min(
-    2.0 * bore_radius / F64(passage.stretch.diameter),
-    max_wall_width / layers.sum(ring => ring.thickness_mm),
+    bore_width / F64(passage.stretch.diameter),
+    layout.max_wall_width / layers.sum(ring => ring.thickness_mm),
   )
 
-  var shapes = List<Html>(), inner = bore_radius
+  var shapes = List<Html>(), inner = bore_width / 2.0
   for ring in layers {
     width = max(ring.thickness_mm * pixels_per_mm, min_ring_width).round()
-    for x in [center - inner - width, center + inner] {
+    for x in [flue_center - inner - width, flue_center + inner] {
       shapes.push("""
         <rect x="{x}" y="{top}" width="{width}" height="{height}"
           fill="{fill_of(ring.material)}"/>
@@ -205,14 +199,14 @@ fn stripes(section: Section, scale: Scale, heights: Axis) -> List<Html> {
   section.cells.chunks_by(cell => palette.css(scale.shade(cell.wall))).map(run => {
     span = Span { bottom: run[0].span.bottom, top: section.flue.height }
     color = palette.css(scale.shade(run[0].wall))
-    bar(center - bore_radius, 2.0 * bore_radius, span, heights, color)
+    bar(bore_left, bore_width, span, heights, color)
   })
 }
 
 // Each band is a deposit on both faces of the liner, with a line across the flue where it starts.
 fn band_marks(section: Section, scale: Scale, heights: Axis) -> List<Html> {
   spans = section.bands.map(band => section.span_of(band))
-  rows = heights.label_rows(spans, band_label_height)
+  rows = heights.label_rows(spans, layout.band_label_height)
   var marks = List<Html>()
   for at, band in section.bands {
     color = palette.css(palette.tint(scale.shade(section.cells[band.last].wall)))
@@ -233,9 +227,9 @@ fn band_to_the_top(span: Span, heights: Axis, color: Color) -> Html {
   middle = (bottom + heights.pixel(F64(span.top))) / 2.0
   """
     {deposits(span, heights, color)}
-    <line x1="84" x2="870" y1="{bottom}" y2="{bottom}" stroke="#33302b" stroke-width="1.5"/>
-    {bar(314.0, 4.0, span, heights, color)}
-    {band_label(span, 326.0, middle - 21.0)}
+    <line x1="{grid_left}" x2="{chart_right}" y1="{bottom}" y2="{bottom}" stroke="#33302b" stroke-width="1.5"/>
+    {bar(band_bar_left, band_bar_width, span, heights, color)}
+    {band_label(span, layout.band_label_left, middle - 21.0)}
     """
 }
 
@@ -247,9 +241,9 @@ fn band_among_stretches(span: Span, heights: Axis, color: Color, row: F64) -> Ht
     {deposits(shown, heights, color)}
     {band_end(bottom)}
     {band_end(top)}
-    {bar(314.0, 4.0, shown, heights, color)}
-    <polyline points="318,{row.clamp(top, bottom)} 335,{row}" stroke="#33302b"/>
-    {band_label(span, 338.0, row - 3.0)}
+    {bar(band_bar_left, band_bar_width, shown, heights, color)}
+    <polyline points="{band_bar_right},{row.clamp(top, bottom)} {layout.leader_right},{row}" stroke="#33302b"/>
+    {band_label(span, layout.moved_label_left, row - 3.0)}
     """
 }
 
@@ -257,8 +251,8 @@ fn band_among_stretches(span: Span, heights: Axis, color: Color, row: F64) -> Ht
 // line.
 fn band_end(y: F64) -> Html {
   """
-    <line x1="84" x2="318" y1="{y}" y2="{y}" stroke="#33302b" stroke-width="1.5"/>
-    <line x1="470" x2="870" y1="{y}" y2="{y}" stroke="#33302b" stroke-dasharray="1 4"/>
+    <line x1="{grid_left}" x2="{band_bar_right}" y1="{y}" y2="{y}" stroke="#33302b" stroke-width="1.5"/>
+    <line x1="{chart_left}" x2="{chart_right}" y1="{y}" y2="{y}" stroke="#33302b" stroke-dasharray="1 4"/>
     """
 }
 
@@ -274,8 +268,8 @@ fn thick_enough(span: Span, heights: Axis) -> Span {
 
 fn deposits(span: Span, heights: Axis, color: Color) -> Html {
   """
-    {bar(center - bore_radius, deposit_width, span, heights, color)}
-    {bar(center + bore_radius - deposit_width, deposit_width, span, heights, color)}
+    {bar(bore_left, deposit_width, span, heights, color)}
+    {bar(bore_right - deposit_width, deposit_width, span, heights, color)}
     """
 }
 

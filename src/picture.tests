@@ -401,10 +401,10 @@ test "nine thin stretches, with four thin bands, have room anywhere in the talle
 
 test "the labels of nine bands have room, wherever they crowd" {
   first = each(0, 50_000, 99_983)
-  heights = Axis { low: 0, high: 100_000, start: flue_bottom, end: flue_top }
+  heights = layout.heights(100_000)
   spans = List.filled_by(9, i => Span { bottom: first + 2 * i, top: first + 2 * i + 1 })
-  rows = heights.label_rows(spans, band_label_height)
-  expect rows[0] + 15.0 < flue_bottom and rows[8] - 16.0 > flue_top
+  rows = heights.label_rows(spans, layout.band_label_height)
+  expect rows[0] + 15.0 < bottom_row and rows[8] - 16.0 > top_row
   for i in 1..9 { expect rows[i - 1] - rows[i] > 30.0 }
 }
 

@@ -2,15 +2,14 @@
 import markup
 import ./axis { Axis }
 import ./flue { Air }
+import ./layout { air_right, grid_left }
 import ./passages { Passage }
 import ./report
 import ./section { Section }
 
-// The layout, in pixels. A stretch's air is a panel behind the flue. It goes on left of the
-// heights' labels, and leans up or down to meet its own label. Nine of those fit in the flue's
-// height.
-const panel_left = 84.0
-const panel_right = 310.0
+// The margin's own layout, in pixels. A stretch's air is a panel behind the flue. It goes on left
+// of the heights' labels, and leans up or down to meet its own label. Nine of those fit in the
+// flue's height.
 const lean_right = 24.0
 const label_right = -30.0
 const label_height = 54.0
@@ -18,7 +17,7 @@ const padding = 10.0
 const page_padding = 20.0
 
 // No line of a label has letters wider than this, on average.
-const letter_width = 7.5
+const pixels_per_letter = 7.5
 
 // Returns how much wider the page has to be.
 pub fn margin(section: Section) -> F64 {
@@ -29,7 +28,7 @@ pub fn margin(section: Section) -> F64 {
     for line in label(passage) { longest = max(longest, line.char_count()) }
   }
 
-  page_padding + (F64(longest) * letter_width).ceil() + 2.0 * padding - label_right
+  page_padding + (F64(longest) * pixels_per_letter).ceil() + 2.0 * padding - label_right
 }
 
 // This overlaps the page by a pixel, so that no seam shows.
@@ -72,7 +71,7 @@ fn panel(passage: Passage, heights: Axis, left: F64, row: F64) -> Html {
   fill = fill_of(passage.stretch.air)
   [place, liner, insulation] = label(passage)
   """
-    <rect x="{panel_left}" y="{top}" width="{panel_right - panel_left}"
+    <rect x="{grid_left}" y="{top}" width="{air_right - grid_left}"
       height="{(bottom - top).round_to(2)}" fill="{fill}" stroke="#b5afa3"/>
     <polygon points="{outline}" fill="{fill}" stroke="#b5afa3" stroke-linejoin="round"/>
     <text x="{left + padding}" y="{row - 11.0}" font-weight="bold">{place}</text>
