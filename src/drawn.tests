@@ -69,6 +69,37 @@ pub fn key_numbers(svg: Str) -> List<Element> {
 // Returns the key's numbers as one line, such as "14.3 °C, 43.5 °C, 63.5 °C".
 pub fn key_text(svg: Str) -> Text { key_numbers(svg).map(number => number.text).join(", ") }
 
+// The room that a line of text takes, in pixels. The font's letters average under 0.55 of its size.
+pub data Label { text: Text, left: F64, right: F64, top: F64, bottom: F64 }
+
+pub fn label(element: Element, baseline: F64) -> Label {
+  size = if element.attributes.contains(" font-size=") { element.number("font-size") } else { 13.0 }
+  width = 0.55 * size * F64(element.text.char_count())
+  x = element.number("x")
+  left = if element.has("text-anchor", "end") {
+    x - width
+  } else if element.has("text-anchor", "middle") {
+    x - width / 2.0
+  } else {
+    x
+  }
+
+  Label { text: element.text, left, right: left + width, top: baseline - size, bottom: baseline }
+}
+
+// A band's text has no x of its own, since each of its lines has one.
+pub fn labels(svg: Str) -> List<Label> {
+  var found = elements(svg, "text")
+    .filter(text => text.attributes.contains(" x="))
+    .map(text => label(text, text.number("y")))
+  marks = group(svg, "bands")
+  for at, line in elements(marks, "tspan") {
+    found.push(label(line, elements(marks, "text")[at / 2].number("y") + 15.0 * F64(at % 2)))
+  }
+
+  found
+}
+
 // The rows of pixels that every flue runs between. The tests keep their own copy, so that they
 // notice if the picture moves.
 pub const top_row = 140.0

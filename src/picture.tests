@@ -1,11 +1,10 @@
-import ./combustion { BurnRate }
 import ./drawn { Bar, bars, bottom_row, elements, flue_rows, group, is_at, top_row }
 import ./expected { in_meters, wet_spans }
 import ./flue { Flue }
+import ./labels { expect_clear_labels }
 import ./samples {
   Reaches, Sample, Stretched, clay_flue, hot_fire, insulated_flue, twice_wet_flue, winter,
 }
-import ./temperature { Celsius }
 
 test "the headline gives the answer" {
   expect draw(Section(clay_flue, winter, 100)).contains(">Condensation starts 1.6 m above the")
@@ -38,12 +37,12 @@ test "the heading says what was entered" {
 test "each height's label and line are at that height" (sample: Sample) {
   section = sample.house().section()
   svg = draw(section)
-  labels =
+  numbers =
     elements(svg, "text").filter(text => text.has("text-anchor", "end") and text.has("x", "78"))
   lines =
     elements(svg, "line").filter(line => line.has("x1", "84") and line.has("stroke", "#e4e1da"))
-  expect labels.size >= 2 and lines.size == labels.size
-  for at, label in labels {
+  expect numbers.size >= 2 and lines.size == numbers.size
+  for at, label in numbers {
     height = Int((1000.0 * label.amount(" m")).round())
     for y in [label.number("y"), lines[at].number("y1"), lines[at].number("y2")] {
       expect is_at(y, height, section)
@@ -174,119 +173,6 @@ test "any flue and fire can be drawn" (flue: Flue, conditions: section.Condition
   expect not svg.contains("NaN") and not svg.contains("Infinity")
 }
 
-// The room that a line of text takes, in pixels. The font's letters average under 0.55 of its size.
-data Label { text: Text, left: F64, right: F64, top: F64, bottom: F64 }
-
-fn label(element: drawn.Element, baseline: F64) -> Label {
-  size = if element.attributes.contains(" font-size=") { element.number("font-size") } else { 13.0 }
-  width = 0.55 * size * F64(element.text.char_count())
-  x = element.number("x")
-  left = if element.has("text-anchor", "end") {
-    x - width
-  } else if element.has("text-anchor", "middle") {
-    x - width / 2.0
-  } else {
-    x
-  }
-
-  Label { text: element.text, left, right: left + width, top: baseline - size, bottom: baseline }
-}
-
-fn Label.is_on_page(self, svg: Str) -> Bool {
-  page = elements(svg, "svg")[0]
-  page_left = 900.0 - page.number("width")
-  page.has("viewBox", "{page_left} 0 {page.get("width")} {page.get("height")}")
-    and @left >= page_left
-    and @right <= 900.0
-    and @top >= 0.0
-    and @bottom <= page.number("height")
-}
-
-// A band's text has no x of its own, since each of its lines has one.
-fn labels(svg: Str) -> List<Label> {
-  var found = elements(svg, "text")
-    .filter(text => text.attributes.contains(" x="))
-    .map(text => label(text, text.number("y")))
-  marks = group(svg, "bands")
-  for at, line in elements(marks, "tspan") {
-    found.push(label(line, elements(marks, "text")[at / 2].number("y") + 15.0 * F64(at % 2)))
-  }
-
-  found
-}
-
-fn overlapping_labels(svg: Str) -> List<(Text, Text)> {
-  all = labels(svg)
-  var pairs = List<(Text, Text)>()
-  for at, a in all {
-    for b in all[..at] {
-      if a.left < b.right and b.left < a.right and a.top < b.bottom and b.top < a.bottom {
-        pairs.push((a.text, b.text))
-      }
-    }
-  }
-
-  pairs
-}
-
-fn expect_clear_labels(section: Section, shared_scale: Scale? = none) {
-  svg = draw(section, shared_scale)
-  expect overlapping_labels(svg) == []
-  expect labels(svg).filter(box => not box.is_on_page(svg)).map(box => box.text) == []
-}
-
-test "a thin band at the top doesn't write over the dew point's label" {
-  flue = Flue { height: 10_765, diameter: 283, liner: :pumice, insulation: 0 }
-  conditions = section.Conditions { outside: 20.1, stove_gas: 452, moisture: 9.4, burn_rate: 2 }
-  svg = draw(Section(flue, conditions, 100))
-  expect svg.contains(">10.6 m to 10.765 m<")
-  expect overlapping_labels(svg) == []
-}
-
-// A band's label is highest and longest when the band is one millimeter at the top, so each wet
-// flue is also cut off there.
-test "every label is on the page, and clear of the others" (sample: Sample) {
-  whole = sample.house().section()
-  expect_clear_labels(whole)
-  if wet_spans(Section(whole.flue, whole.conditions, 1)).first() is some(wet) {
-    expect_clear_labels(Section(Flue { ..whole.flue, height: wet.bottom + 1 }, whole.conditions, 1))
-  }
-}
-
-test "the labels have room at the ends of every option's range" {
-  most = Int.max_value()
-  (coldest, hottest) = (Celsius.units(-2731), Celsius.units(most))
-  (outside, stove_gas) = each((coldest, coldest), (coldest, hottest), (hottest, hottest))
-  (moisture, burn_rate) = (combustion.Moisture.units(each(10, 999)), BurnRate.units(each(1, most)))
-  (diameter, insulation) = each((50, 0), (most, most))
-  flue = Flue { height: each(1, 99_999, 100_000), diameter, liner: :flexible, insulation }
-  conditions = section.Conditions { outside, stove_gas, moisture, burn_rate }
-  expect_clear_labels(Section(flue, conditions, 1234))
-}
-
-test "the key's numbers have room at the ends of a shared scale's range" {
-  section = Section(each(clay_flue, twice_wet_flue), winter, 100)
-  (cold, hot) = (each(-273.1, 43.4), each(43.6, to_float(Celsius.units(Int.max_value()))))
-  expect_clear_labels(section, Scale { cold, dew_point: section.dew_point, hot })
-}
-
-// The wettest wood has the longest dew point.
-test "the key's hot end has room, however many digits it has" {
-  section = Section(clay_flue, section.Conditions { ..winter, moisture: each(20, 99.9) }, 1000)
-  hot = 9.0 * F64(10.pow(each(2..=17)))
-  expect_clear_labels(section, Scale { cold: -273.1, dew_point: section.dew_point, hot })
-}
-
-type AcceptedHeight = Int where 1 <= it <= 100_000
-
-test "the labels have room for any flue and fire" (
-  flue: Flue,
-  height: AcceptedHeight,
-  conditions: section.Conditions,
-) {
-  expect_clear_labels(samples.any_section(samples.with_height(flue, height), conditions))
-}
-
 test "in stretches, the heading gives no build, and each stretch's label gives its own" {
   svg = draw(Section(twice_wet_flue, hot_fire, 100))
   expect elements(svg, "text").any(text => text.text == "8 m high, in 5 stretches")
@@ -330,7 +216,7 @@ test "each stretch's air is colored between its heights, and leads to its label"
   if section.flue.lower.is_empty() { return }
   svg = draw(section)
   panels = elements(group(svg, "stretches"), "polygon")
-  lines = elements(group(svg, "stretches"), "text").map(text => label(text, text.number("y")))
+  lines = elements(group(svg, "stretches"), "text").map(text => drawn.label(text, text.number("y")))
   expect panels.size == section.flue.lower.size + 1 and lines.size == 3 * panels.size
   var bottom = 0
   for at, stretch in section.flue.stretches() {
@@ -420,7 +306,7 @@ test "every picture says what fire it's for, and that the flue can be wetter" (
   section = stretched.each_section()
   shared_scale: Scale? = each(none, some(reaches.scale(section.dew_point)))
   svg = draw(section, shared_scale)
-  all = labels(svg)
+  all = drawn.labels(svg)
   key_title = all.first_where(box => box.text.ends_with("these colors:")) else panic("no key")
   for line in [
     "This shows a steady fire in a flue that has warmed through. Every flue needs sweeping.",
