@@ -2,6 +2,7 @@
 import colors { Color }
 import markup
 import ./axis { Axis }
+import ./captions
 import ./cells { Span }
 import ./chart
 import ./flue { Material }
@@ -11,10 +12,9 @@ import ./layout {
 }
 import ./palette { Scale }
 import ./passages { Passage }
-import ./report { celsius, meters }
+import ./report { meters }
 import ./section { Section }
 import ./surroundings
-import ./temperature { to_float }
 
 // These are in pixels.
 const min_ring_width = 3.0
@@ -22,9 +22,6 @@ const deposit_width = 9.0
 
 // This makes a band at least 5 pixels tall.
 const thinnest_bands_per_flue = 100
-
-// An average letter is no wider than this share of its font's size.
-const letter_share_of_font = 0.55
 
 // The walls are shaded by `shared_scale`, or without one by a scale that spans them.
 pub fn draw(section: Section, shared_scale: Scale? = none) -> Text {
@@ -50,17 +47,17 @@ pub fn draw(section: Section, shared_scale: Scale? = none) -> Text {
     <svg xmlns="http://www.w3.org/2000/svg" width="{width}" height="{page_height}"
       viewBox="{left} 0 {width} {page_height}"
       font-family="Helvetica, Arial, sans-serif" font-size="13" fill="#33302b">
-    <title>{headline(section)}</title>
+    <title>{captions.headline(section)}</title>
     {patterns}
     <rect width="{page_width}" height="{page_height}" fill="#fff"/>{surroundings.paper(margin, page_height)}
-    {heading(section, left + layout.caption_indent)}
+    {captions.heading(section, left + layout.caption_indent)}
     {height_labels(heights)}{surroundings.draw(section, heights)}
     {stove}
     <g id="rings">{walls}</g>
     <g id="cells" shape-rendering="crispEdges">{stripes(section, scale, heights)}</g>
     {chart.draw(section, own_scale, scale, heights, is_shared: shared_scale is not none)}
     <g id="bands">{band_marks(section, scale, heights)}</g>
-    {warning(left + layout.caption_indent)}
+    {captions.warning(left + layout.caption_indent)}
     </svg>
 
     """
@@ -74,55 +71,6 @@ fn scale_for(section: Section) -> Scale {
   claim result.is_drawable_at(section.dew_point)
 
   Scale.spanning(section.coldest_wall(), section.dew_point, section.hottest_wall())
-}
-
-fn headline(section: Section) -> Text {
-  claim result.starts_with("No condensation")
-    == every cell in section.cells { not (cell.wall < section.dew_point) }
-
-  // No flue is called dry without saying when, since we only work out a steady fire in a warm one.
-  claim if result.starts_with("No condensation") {
-    result.ends_with(" in a steady fire, once the flue is warm")
-  }
-
-  claim every i, cell in section.cells {
-    if section.is_lowest_wet(i) and i > 0 {
-      result == "Condensation starts {meters(cell.span.bottom)} above the stove"
-    }
-  }
-
-  claim if section.is_lowest_wet(0) { result == "Condensation starts at the bottom of the flue" }
-
-  onset = section.onset() else return "No condensation in a steady fire, once the flue is warm"
-  bottom = section.cells[onset].span.bottom
-  if bottom == 0 { return "Condensation starts at the bottom of the flue" }
-  "Condensation starts {meters(bottom)} above the stove"
-}
-
-fn heading(section: Section, x: F64) -> Html {
-  conditions = section.conditions
-  fire = "Gas leaves the stove at {celsius(to_float(conditions.stove_gas))}, "
-    + "with {celsius(to_float(conditions.outside))} outside, "
-    + "burning {F64(conditions.burn_rate)} kg of wood an hour at {F64(conditions.moisture)}% moisture"
-
-  // Very long numbers get smaller type, to keep the line on the page.
-  fire_size =
-    min(14.0, (layout.max_caption_width / (letter_share_of_font * F64(fire.char_count()))).floor())
-  """
-    <text x="{x}" y="46" font-size="24" font-weight="bold">{headline(section)}</text>
-    <text x="{x}" y="72" font-size="14">{report.describe(section.flue)}</text>
-    <text x="{x}" y="92" font-size="{fire_size}">{fire}</text>
-    """
-}
-
-// The customer sees only the picture, so it has to say what the answer leaves out.
-fn warning(x: F64) -> Html {
-  steady = "This shows a steady fire in a flue that has warmed through. Every flue needs sweeping."
-  wetter = "More of the flue can be wet for hours after lighting, or when the stove is turned down."
-  """
-    <text x="{x}" y="{page_height - 40.0}" font-size="14">{steady}</text>
-    <text x="{x}" y="{page_height - 20.0}" font-size="14">{wetter}</text>
-    """
 }
 
 fn height_labels(heights: Axis) -> List<Html> {
