@@ -5,19 +5,17 @@ import ./axis { Axis }
 import ./captions
 import ./cells { Span }
 import ./chart
-import ./flue { Material }
+import ./cutaway
 import ./layout {
-  band_bar_left, band_bar_right, band_bar_width, bore_left, bore_right, bore_width, chart_left,
-  chart_right, flue_center, grid_left, page_height, page_width,
+  band_bar_left, band_bar_right, band_bar_width, bore_left, bore_right, chart_left, chart_right,
+  grid_left, page_height, page_width,
 }
 import ./palette { Scale }
-import ./passages { Passage }
 import ./report { meters }
 import ./section { Section }
 import ./surroundings
 
-// These are in pixels.
-const min_ring_width = 3.0
+// This is in pixels.
 const deposit_width = 9.0
 
 // This makes a band at least 5 pixels tall.
@@ -31,7 +29,7 @@ pub fn draw(section: Section, shared_scale: Scale? = none) -> Text {
 
   // The walls, the deposits and the key all get the shared scale, and the chart's axis never does.
   spec shading = shared_scale else scale_for(section)
-  claim before stripes(_, used, _) { identical(used, shading) }
+  claim before cutaway.stripes(_, used, _) { identical(used, shading) }
   claim before band_marks(_, used, _) { identical(used, shading) }
   claim before chart.draw(_, for_axis, for_key, _, _) {
     identical(for_axis, scale_for(section)) and identical(for_key, shading)
@@ -42,19 +40,19 @@ pub fn draw(section: Section, shared_scale: Scale? = none) -> Text {
   scale = shared_scale else own_scale
   margin = surroundings.margin(section)
   (left, width) = (0.0 - margin, page_width + margin)
-  walls = section.passages.flat_map(passage => rings(passage, heights))
+  walls = section.passages.flat_map(passage => cutaway.rings(passage, heights))
   picture: Html = """
     <svg xmlns="http://www.w3.org/2000/svg" width="{width}" height="{page_height}"
       viewBox="{left} 0 {width} {page_height}"
       font-family="Helvetica, Arial, sans-serif" font-size="13" fill="#33302b">
     <title>{captions.headline(section)}</title>
-    {patterns}
+    {cutaway.patterns}
     <rect width="{page_width}" height="{page_height}" fill="#fff"/>{surroundings.paper(margin, page_height)}
     {captions.heading(section, left + layout.caption_indent)}
     {height_labels(heights)}{surroundings.draw(section, heights)}
-    {stove}
+    {cutaway.stove}
     <g id="rings">{walls}</g>
-    <g id="cells" shape-rendering="crispEdges">{stripes(section, scale, heights)}</g>
+    <g id="cells" shape-rendering="crispEdges">{cutaway.stripes(section, scale, heights)}</g>
     {chart.draw(section, own_scale, scale, heights, is_shared: shared_scale is not none)}
     <g id="bands">{band_marks(section, scale, heights)}</g>
     {captions.warning(left + layout.caption_indent)}
@@ -83,74 +81,6 @@ fn height_labels(heights: Axis) -> List<Html> {
   })
 }
 
-const patterns: Html = """
-  <defs>
-  <pattern id="brick" width="28" height="20" patternUnits="userSpaceOnUse">
-    <rect width="28" height="20" fill="#b9a79b"/>
-    <path d="M0 .5h28M0 10.5h28M7 0v10M21 10v10" stroke="#e6ded6"/>
-  </pattern>
-  <pattern id="wool" width="8" height="8" patternUnits="userSpaceOnUse">
-    <rect width="8" height="8" fill="#dfe3b4"/>
-    <path d="M0 0l8 8M8 0l-8 8" stroke="#b4ba78" stroke-width=".7"/>
-  </pattern>
-  </defs>
-  """
-
-const stove: Html = """
-  <g transform="translate({flue_center} {layout.flue_bottom})">
-    <path d="M-48 0h96v10h22v8h-6v72h-8v12h-10v-12h-92v12h-10v-12h-8v-72h-6v-8h22z"/>
-    <rect x="-44" y="28" width="88" height="50" rx="6" fill="#17120e"/>
-    <path d="M-2 72c-30 0-24-18-16-26c1 6 4 8 6 8c0-9 4-16 12-21c0 12 10 13 11 20c2-2 4-5 4-8c9 10 10 27-17 27z"
-      fill="#f58a2e"/>
-    <path d="M-1 72c-14 0-8-11 0-19c8 8 12 19 0 19z" fill="#fbd96b"/>
-  </g>
-  """
-
-table fill_of(material: Material) -> Literal {
-  :steel        => "#70767d"
-  :clay         => "#8f6a55"
-  :brick        => "url(#brick)"
-  :pumice       => "#9a9a94"
-  :mineral_wool => "url(#wool)"
-}
-
-// The rings are to scale with the bore, unless they'd be too wide to fit or too thin to see.
-fn rings(passage: Passage, heights: Axis) -> List<Html> {
-  layers = passage.stretch.rings()
-  top = heights.pixel(F64(passage.span.top))
-  height = (heights.pixel(F64(passage.span.bottom)) - top).round_to(2)
-  pixels_per_mm = min(
-    bore_width / F64(passage.stretch.diameter),
-    layout.max_wall_width / layers.sum(ring => ring.thickness_mm),
-  )
-
-  var shapes = List<Html>(), inner = bore_width / 2.0
-  for ring in layers {
-    width = max(ring.thickness_mm * pixels_per_mm, min_ring_width).round()
-    for x in [flue_center - inner - width, flue_center + inner] {
-      shapes.push("""
-        <rect x="{x}" y="{top}" width="{width}" height="{height}"
-          fill="{fill_of(ring.material)}"/>
-        """)
-    }
-
-    inner += width
-  }
-
-  shapes
-}
-
-// Neighbors of one color share a stripe, so a flue of many cells still makes a small file.
-// Stripes that only met would let the paper show between them at some zooms. So each goes on to the
-// flue's top, under those above it.
-fn stripes(section: Section, scale: Scale, heights: Axis) -> List<Html> {
-  section.cells.chunks_by(cell => palette.css(scale.shade(cell.wall))).map(run => {
-    span = Span { bottom: run[0].span.bottom, top: section.flue.height }
-    color = palette.css(scale.shade(run[0].wall))
-    bar(bore_left, bore_width, span, heights, color)
-  })
-}
-
 // Each band is a deposit on both faces of the liner, with a line across the flue where it starts.
 fn band_marks(section: Section, scale: Scale, heights: Axis) -> List<Html> {
   spans = section.bands.map(band => section.span_of(band))
@@ -176,7 +106,7 @@ fn band_to_the_top(span: Span, heights: Axis, color: Color) -> Html {
   """
     {deposits(span, heights, color)}
     <line x1="{grid_left}" x2="{chart_right}" y1="{bottom}" y2="{bottom}" stroke="#33302b" stroke-width="1.5"/>
-    {bar(band_bar_left, band_bar_width, span, heights, color)}
+    {cutaway.bar(band_bar_left, band_bar_width, span, heights, color)}
     {band_label(span, layout.band_label_left, middle - 21.0)}
     """
 }
@@ -189,7 +119,7 @@ fn band_among_stretches(span: Span, heights: Axis, color: Color, row: F64) -> Ht
     {deposits(shown, heights, color)}
     {band_end(bottom)}
     {band_end(top)}
-    {bar(band_bar_left, band_bar_width, shown, heights, color)}
+    {cutaway.bar(band_bar_left, band_bar_width, shown, heights, color)}
     <polyline points="{band_bar_right},{row.clamp(top, bottom)} {layout.leader_right},{row}" stroke="#33302b"/>
     {band_label(span, layout.moved_label_left, row - 3.0)}
     """
@@ -216,8 +146,8 @@ fn thick_enough(span: Span, heights: Axis) -> Span {
 
 fn deposits(span: Span, heights: Axis, color: Color) -> Html {
   """
-    {bar(bore_left, deposit_width, span, heights, color)}
-    {bar(bore_right - deposit_width, deposit_width, span, heights, color)}
+    {cutaway.bar(bore_left, deposit_width, span, heights, color)}
+    {cutaway.bar(bore_right - deposit_width, deposit_width, span, heights, color)}
     """
 }
 
@@ -227,13 +157,5 @@ fn band_label(span: Span, x: F64, y: F64) -> Html {
       <tspan x="{x}" font-weight="bold">Creosote forms</tspan>
       <tspan x="{x}" dy="15">{report.describe_span(span)}</tspan>
     </text>
-    """
-}
-
-fn bar(x: F64, width: F64, span: Span, heights: Axis, color: Color) -> Html {
-  top = heights.pixel(F64(span.top))
-  height = (heights.pixel(F64(span.bottom)) - top).round_to(2)
-  """
-    <rect x="{x}" y="{top}" width="{width}" height="{height}" fill="{color}"/>
     """
 }
