@@ -31,9 +31,6 @@ pub fn draw(
   heights: Axis,
   is_shared: Bool,
 ) -> Html {
-  require -274.0 <= own_scale.cold and own_scale.hot <= 1e18
-  require -274.0 <= shading.cold and shading.hot <= 1e18
-
   degrees = temperature_axis(section, own_scale)
   dew_point = degrees.pixel(section.dew_point)
   steps = steps_of(section)
@@ -61,7 +58,6 @@ fn dew_label_anchor(x: F64) -> Literal {
 
 // Spans the gas as well as every color of the scale.
 fn temperature_axis(section: Section, scale: Scale) -> Axis {
-  require -274.0 <= scale.cold and scale.hot <= 1e18
   claim never panics
 
   hottest = max(scale.hot, to_float(section.conditions.stove_gas))
@@ -180,7 +176,6 @@ fn key_x(swatch: Swatch) -> F64 {
 
 // Returns the temperature that a swatch stands for.
 fn key_wall(scale: Scale, swatch: Swatch) -> F64 {
-  require -274.0 <= scale.cold and scale.hot <= 1e18
   claim if swatch == -swatches_per_side { result == scale.cold }
   claim if swatch == 0 { result == scale.dew_point }
   claim if swatch == swatches_per_side { result == scale.hot }

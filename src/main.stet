@@ -131,7 +131,7 @@ fn Options.section(self, flue: Flue) -> Section {
 fn Options.shared_scale(self) -> Scale? {
   claim if @scale is none { succeeds }
   claim if succeeds { (result is none) == (@scale is none) }
-  claim if succeeds and result is some(scale) { scale.is_drawable_at(@dew_point()) }
+  claim if succeeds and result is some(scale) { scale.dew_point == @dew_point() }
 
   scale_option.read(try @scale, @dew_point())
 }
@@ -172,7 +172,7 @@ fn main() -> u8 {
 // Saves the picture, prints the summary and returns the exit code.
 fn answer(options: Options, flue: Flue, scale: Scale?) -> u8 {
   require flue.has_no_air_below(options.outside)
-  require if scale is some(given) { given.is_drawable_at(options.dew_point()) }
+  require if scale is some(given) { given.dew_point == options.dew_point() }
 
   // The picture and the words are of the same section, and the words only follow a saved picture.
   claim before save_picture(_, svg) { svg == picture.draw(options.section(flue), scale) }

@@ -1,10 +1,11 @@
 // Chooses a wall's color from its temperature.
 import colors { Color }
 import shading { Rgb, srgb }
+import ./temperature { Degrees }
 
 // The temperatures that the colors span, in °C. The dew point is always the pale color in the
 // middle, so blue means wet and orange means dry in every picture.
-pub data Scale { cold: F64, dew_point: F64, hot: F64 } where cold < dew_point < hot
+pub data Scale { cold: Degrees, dew_point: F64, hot: Degrees } where cold < dew_point < hot
 
 // Each side of a scale spans at least this much, so that a wall near the dew point looks pale.
 const min_reach = 20.0
@@ -22,11 +23,6 @@ pub fn Scale.spanning(coldest_wall: F64, dew_point: F64, hottest_wall: F64) -> S
     dew_point,
     hot: max(hottest_wall, dew_point + min_reach),
   }
-}
-
-// Says that the scale turns at this dew point, and that its ends are temperatures.
-pub fn Scale.is_drawable_at(self, dew_point: F64) -> Bool {
-  -274.0 <= @cold and @dew_point == dew_point and @hot <= 1e18
 }
 
 // A wall beyond either end takes that end's color.

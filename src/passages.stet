@@ -3,7 +3,7 @@ import ./cells { Millimeters, Span }
 import ./combustion { Flow }
 import ./curves { Share }
 import ./flue { Cooling, Flue, Stretch }
-import ./temperature { Celsius, to_float, to_float_keeps_order }
+import ./temperature { Celsius, Degrees, to_float, to_float_keeps_order }
 
 // The gas's way through one stretch, in °C. It falls from `entering` to `leaving`, on a curve that
 // levels off at `floor`.
@@ -11,10 +11,10 @@ pub data Passage {
   stretch: Stretch,
   span: Span,
   cooling: Cooling,
-  entering: F64,
-  leaving: F64,
-  floor: F64,
-} where 0 <= span.bottom < span.top, -274.0 <= floor <= leaving <= entering <= 1e18
+  entering: Degrees,
+  leaving: Degrees,
+  floor: Degrees,
+} where 0 <= span.bottom < span.top, floor <= leaving <= entering
 
 // Says that the passages run from the stove to `height`, and keep the gas above the outside air.
 pub spec fn is_route(route: [Passage], height: Int, stove_gas: F64, outside: F64) -> Bool {

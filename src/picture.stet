@@ -13,7 +13,7 @@ import ./surroundings
 
 // The walls are shaded by `shared_scale`, or without one by a scale that spans them.
 pub fn draw(section: Section, shared_scale: Scale? = none) -> Text {
-  require if shared_scale is some(given) { given.is_drawable_at(section.dew_point) }
+  require if shared_scale is some(given) { given.dew_point == section.dew_point }
   claim never panics
   claim terminates
 
@@ -56,7 +56,7 @@ pub fn draw(section: Section, shared_scale: Scale? = none) -> Text {
 fn scale_for(section: Section) -> Scale {
   // No wall is off either end of the colors, and they turn from wet to dry at the dew point.
   claim every cell in section.cells { result.cold <= cell.wall <= result.hot }
-  claim result.is_drawable_at(section.dew_point)
+  claim result.dew_point == section.dew_point
 
   Scale.spanning(section.coldest_wall(), section.dew_point, section.hottest_wall())
 }

@@ -12,7 +12,7 @@ data Ends { cold: Celsius, hot: Celsius }
 Ends is cli.Cli { cold as "COLD", hot as "HOT" }
 
 pub fn read(text: Str, dew_point: DewPoint) -> Scale {
-  claim if succeeds { result.is_drawable_at(dew_point) }
+  claim if succeeds { result.dew_point == dew_point }
 
   words = text.split(',').list()
   if words.size != 2 {

@@ -1,7 +1,13 @@
-// The temperatures that are given, which are exact to a tenth of a degree.
+// The temperatures that are given, and those that are worked out from them.
 import ./combustion { Tenths }
 
+// A temperature that's given, which is exact to a tenth of a degree.
 pub type Celsius = Tenths where it >= -273.1, "can't be below absolute zero"
+
+// A temperature that's worked out, in °C. The range holds every Celsius, from absolute zero to
+// about 9.2e17, with both ends rounded outward. It keeps out NaN and infinity, and lets the chart
+// count whole degrees in an Int.
+pub type Degrees = F64 where -274.0 <= it <= 1e18
 
 // The prover can follow this for every Celsius, and `F64(celsius)` only for small ones.
 pub fn to_float(celsius: Celsius) -> F64 {
