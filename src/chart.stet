@@ -1,4 +1,4 @@
-// Draws the temperatures against height, beside the flue, with a key to the wall's colors.
+// Draws the temperatures against height, beside the flue.
 import markup
 import ./axis { Axis }
 import ./layout { chart_left, chart_right }
@@ -10,28 +10,11 @@ import ./temperature { to_float }
 // This is in pixels.
 const dew_label_width = 124.0
 
-// The key has one swatch for the dew point, and this many on each side of it.
-const swatches_per_side = 50
-const swatch_width = (chart_right - chart_left) / F64(2 * swatches_per_side)
-
-// A longer label at an end of the key would meet the dew point's, so it goes a line lower.
-const max_key_letters = 23
-
-// A place on the key, counted from the dew point toward the hot end.
-type Swatch = Int where -swatches_per_side <= it <= swatches_per_side
-
 // This is about one for each row of pixels.
 const max_steps = 500
 
-// The axis follows the flue's own scale, whichever one the flue is shaded by.
-pub fn draw(
-  section: Section,
-  own_scale: Scale,
-  shading: Scale,
-  heights: Axis,
-  is_shared: Bool,
-) -> Html {
-  degrees = temperature_axis(section, own_scale)
+pub fn draw(section: Section, heights: Axis) -> Html {
+  degrees = temperature_axis(section)
   dew_point = degrees.pixel(section.dew_point)
   steps = steps_of(section)
   """
@@ -45,7 +28,6 @@ pub fn draw(
       <polyline id="wall" stroke="#33302b" points="{wall_points(steps, degrees, heights)}"/>
     </g>
     {legend(layout.legend_baseline)}
-    {color_key(shading, is_shared, layout.key_top)}
     """
 }
 
@@ -56,14 +38,16 @@ fn dew_label_anchor(x: F64) -> Literal {
   if x + dew_label_width / 2.0 > layout.page_width { "end" } else { "middle" }
 }
 
-// Spans the gas as well as every color of the scale.
-fn temperature_axis(section: Section, scale: Scale) -> Axis {
+// Runs from the coldest wall to the gas at the stove, with the same room around the dew point as a
+// flue's own scale has. --scale has no effect on it.
+fn temperature_axis(section: Section) -> Axis {
   claim never panics
 
-  hottest = max(scale.hot, to_float(section.conditions.stove_gas))
-  prove -274.0 <= scale.cold < hottest <= 1e18
-  low = Int(scale.cold.floor())
-  high = Int(hottest.ceil())
+  stove_gas = to_float(section.conditions.stove_gas)
+  range = Scale.spanning(section.coldest_wall(), section.dew_point, stove_gas)
+  prove -274.0 <= range.cold < range.hot <= 1e18
+  low = Int(range.cold.floor())
+  high = Int(range.hot.ceil())
   prove low >= -1000
   prove high <= 2_000_000_000_000_000_000
   prove low < high
@@ -132,60 +116,4 @@ fn legend(y: F64) -> Html {
     <path d="M{chart_left + 110.0} {y - 4.0}h24" stroke="#33302b" stroke-width="2"/>
     <text x="{chart_left + 140.0}" y="{y}">Inner wall</text>
     """
-}
-
-// The key doesn't follow the chart's axis, on which hot gas would squeeze it. Each side of the dew
-// point gets half of it, as in the palette, so its numbers have room.
-fn color_key(scale: Scale, is_shared: Bool, top: F64) -> Html {
-  swatches: List<Html> = List.filled_by(2 * swatches_per_side + 1, i => {
-    swatch = i - swatches_per_side
-    color = palette.css(scale.shade(key_wall(scale, swatch)))
-    """
-      <rect x="{key_x(swatch) - swatch_width / 2.0}" y="{top}" width="{swatch_width}" height="14"
-        fill="{color}"/>
-      """
-  })
-
-  // A wall may be beyond a shared scale. Its key says so even if none is, so that two keys match.
-  (or_colder, or_hotter) = if is_shared { (" or colder", " or hotter") } else { ("", "") }
-  """
-    <text x="{chart_left}" y="{top - 8.0}">The flue is shaded by its inner wall, in these colors:</text>
-    <g id="key" shape-rendering="crispEdges">{swatches}</g>
-    <g id="key-numbers">
-      {key_number(scale, -swatches_per_side, or_colder, top + 14.0, "start")}
-      {key_number(scale, 0, "", top + 14.0, "middle")}
-      {key_number(scale, swatches_per_side, or_hotter, top + 14.0, "end")}
-    </g>
-    """
-}
-
-fn key_number(scale: Scale, swatch: Swatch, suffix: Str, top: F64, anchor: Literal) -> Html {
-  x = key_x(swatch)
-  label = celsius(key_wall(scale, swatch)) + suffix
-  baseline = top + if label.char_count() <= max_key_letters { 20.0 } else { 38.0 }
-  """
-    <line x1="{x}" x2="{x}" y1="{top}" y2="{top + 6.0}" stroke="#33302b"/>
-    <text x="{x}" y="{baseline}" text-anchor="{anchor}">{label}</text>
-    """
-}
-
-// Returns the middle of a swatch.
-fn key_x(swatch: Swatch) -> F64 {
-  (chart_left + chart_right) / 2.0 + F64(swatch) * swatch_width
-}
-
-// Returns the temperature that a swatch stands for.
-fn key_wall(scale: Scale, swatch: Swatch) -> F64 {
-  claim if swatch == -swatches_per_side { result == scale.cold }
-  claim if swatch == 0 { result == scale.dew_point }
-  claim if swatch == swatches_per_side { result == scale.hot }
-
-  end = if swatch < 0 { scale.cold } else { scale.hot }
-  share = F64(swatch.abs()) / F64(swatches_per_side)
-  prove if swatch.abs() == swatches_per_side { share == 1.0 }
-  prove if share == 1.0 {
-    share * end == end and (1.0 - share) * scale.dew_point == 0.0
-  }
-
-  share * end + (1.0 - share) * scale.dew_point
 }

@@ -7,6 +7,10 @@ import ./temperature { Degrees }
 // middle, so blue means wet and orange means dry in every picture.
 pub data Scale { cold: Degrees, dew_point: F64, hot: Degrees } where cold < dew_point < hot
 
+// The scale that one picture is shaded by. A flue's own scale spans its walls. A shared one comes
+// from --scale, so a wall may be beyond it.
+pub data Shading { scale: Scale, is_shared: Bool }
+
 // Each side of a scale spans at least this much, so that a wall near the dew point looks pale.
 const min_reach = 20.0
 

@@ -5,8 +5,9 @@ import ./band_marks
 import ./captions
 import ./chart
 import ./cutaway
+import ./key
 import ./layout { chart_right, grid_left, page_height, page_width }
-import ./palette { Scale }
+import ./palette { Scale, Shading }
 import ./report { meters }
 import ./section { Section }
 import ./surroundings
@@ -17,17 +18,14 @@ pub fn draw(section: Section, shared_scale: Scale? = none) -> Text {
   claim never panics
   claim terminates
 
-  // The walls, the deposits and the key all get the shared scale, and the chart's axis never does.
-  spec shading = shared_scale else scale_for(section)
-  claim before cutaway.stripes(_, used, _) { identical(used, shading) }
-  claim before band_marks.draw(_, used, _) { identical(used, shading) }
-  claim before chart.draw(_, for_axis, for_key, _, _) {
-    identical(for_axis, scale_for(section)) and identical(for_key, shading)
-  }
+  // The walls, the deposits and the key all get the same scale.
+  spec chosen = shading_for(section, shared_scale)
+  claim before cutaway.stripes(_, used, _) { identical(used, chosen.scale) }
+  claim before band_marks.draw(_, used, _) { identical(used, chosen.scale) }
+  claim before key.draw(used) { identical(used, chosen) }
 
   heights = layout.heights(section.flue.height)
-  own_scale = scale_for(section)
-  scale = shared_scale else own_scale
+  shading = shading_for(section, shared_scale)
   margin = surroundings.margin(section)
   (left, width) = (0.0 - margin, page_width + margin)
   walls = section.passages.flat_map(passage => cutaway.rings(passage, heights))
@@ -42,9 +40,10 @@ pub fn draw(section: Section, shared_scale: Scale? = none) -> Text {
     {height_labels(heights)}{surroundings.draw(section, heights)}
     {cutaway.stove}
     <g id="rings">{walls}</g>
-    <g id="cells" shape-rendering="crispEdges">{cutaway.stripes(section, scale, heights)}</g>
-    {chart.draw(section, own_scale, scale, heights, is_shared: shared_scale is not none)}
-    <g id="bands">{band_marks.draw(section, scale, heights)}</g>
+    <g id="cells" shape-rendering="crispEdges">{cutaway.stripes(section, shading.scale, heights)}</g>
+    {chart.draw(section, heights)}
+    {key.draw(shading)}
+    <g id="bands">{band_marks.draw(section, shading.scale, heights)}</g>
     {captions.warning(left + layout.caption_indent)}
     </svg>
 
@@ -53,12 +52,20 @@ pub fn draw(section: Section, shared_scale: Scale? = none) -> Text {
   picture.xml()
 }
 
-fn scale_for(section: Section) -> Scale {
-  // No wall is off either end of the colors, and they turn from wet to dry at the dew point.
-  claim every cell in section.cells { result.cold <= cell.wall <= result.hot }
-  claim result.dew_point == section.dew_point
+fn shading_for(section: Section, shared_scale: Scale?) -> Shading {
+  claim result.is_shared == (shared_scale is not none)
+  claim if shared_scale is some(given) { identical(result.scale, given) }
 
-  Scale.spanning(section.coldest_wall(), section.dew_point, section.hottest_wall())
+  // No wall is off either end of a flue's own colors, and they turn from wet to dry at the dew
+  // point.
+  claim if shared_scale is none {
+    result.scale.dew_point == section.dew_point
+      and every cell in section.cells { result.scale.cold <= cell.wall <= result.scale.hot }
+  }
+
+  if shared_scale is some(scale) { return Shading { scale, is_shared: true } }
+  scale = Scale.spanning(section.coldest_wall(), section.dew_point, section.hottest_wall())
+  Shading { scale, is_shared: false }
 }
 
 fn height_labels(heights: Axis) -> List<Html> {
