@@ -187,8 +187,13 @@ pub fn Section.coldest_wall(self) -> F64 {
   claim any passage in @passages { passage.coldest_wall() == result }
   claim every passage in @passages { result <= passage.coldest_wall() }
 
-  var coldest = @cells[0].wall
-  for cell in @cells { coldest = min(coldest, cell.wall) }
+  // The passages give the same answer as the cells, and there are far fewer of them.
+  var coldest = @passages[0].coldest_wall()
+  for passage in @passages { coldest = min(coldest, passage.coldest_wall()) }
+  prove every passage in @passages { coldest <= passage.coldest_wall() }
+  prove every cell in @cells { coldest <= cell.wall }
+  prove any passage in @passages { passage.coldest_wall() == coldest }
+  prove any cell in @cells { cell.wall <= coldest }
   coldest
 }
 

@@ -96,6 +96,7 @@ test "a cell has the gas at its top, and the coldest wall of all its millimeters
   }
 
   expect coarse.coldest_wall() == fine.coldest_wall()
+  expect coarse.coldest_wall() == fine.cells.map(millimeter => millimeter.wall).min()
   for passage in coarse.passages {
     millimeters = fine.cells[passage.span.bottom..passage.span.top]
     expect passage.coldest_wall() == millimeters.map(millimeter => millimeter.wall).min()
