@@ -30,7 +30,7 @@ pub fn draw(section: Section, scale: Scale, heights: Axis) -> List<Html> {
   for at, band in section.bands {
     span = spans[at]
     color = palette.css(palette.tint(scale.shade(section.cells[band.last].wall)))
-    (shown, lines, label) = if section.flue.lower.is_empty() {
+    (shown, lines, label) = if section.flue.has_one_stretch() {
       (span, onset_line(span, heights), fixed_label(span, heights))
     } else {
       (thick_enough(span, heights), end_lines(span, heights), moved_label(span, heights, rows[at]))

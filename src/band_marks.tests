@@ -1,6 +1,5 @@
 import ./drawn { bars, bottom_row, elements, flue_rows, group, is_at, top_row }
 import ./expected { in_meters, wet_spans }
-import ./flue { Flue }
 import ./labels { expect_clear_labels }
 import ./picture
 import ./samples { Sample, Stretched, clay_flue, hot_fire, winter }
@@ -62,7 +61,7 @@ fn expect_marked_bands(section: Section) {
 
     // The deposits cover the band, and only reach past it as far as it takes to be seen.
     (bottom, top) = (ends[0].number("y1"), ends[2].number("y1"))
-    millimeter = flue_rows / F64(section.flue.height)
+    millimeter = flue_rows / F64(section.flue.height())
     for mark in shown[3 * at..3 * at + 3] {
       expect top_row <= mark.top <= top and bottom - 0.001 < mark.bottom < bottom_row + 0.001
       expect 4.98 < mark.bottom - mark.top < max(bottom - top, 5.0 + millimeter) + 0.02
@@ -76,7 +75,7 @@ fn expect_marked_bands(section: Section) {
 
 test "in stretches, every band is marked at both ends, labeled and visible" (stretched: Stretched) {
   section = stretched.section()
-  if not section.flue.lower.is_empty() { expect_marked_bands(section) }
+  if not section.flue.has_one_stretch() { expect_marked_bands(section) }
   expect_clear_labels(section)
 }
 
@@ -88,7 +87,7 @@ test "nine thin stretches, with four thin bands, have room anywhere in the talle
     samples.stretch(first + i, 400, :steel, if i % 2 == 1 { 0 } else { insulation }, :outside)
   })
 
-  flue = Flue { height: 100_000, diameter, liner: :flexible, insulation: 0, lower }
+  flue = samples.flue_of(100_000, diameter, :flexible, 0, lower)
   section = Section(flue, section.Conditions { ..hot_fire, burn_rate: 20 }, 1)
   expect section.bands.size >= 4
   expect_marked_bands(section)

@@ -1,5 +1,4 @@
 import ./drawn { elements, height_of, is_at, row_of }
-import ./flue { Flue }
 import ./picture
 import ./samples { House, Sample, Stretched, clay_flue, stretch, winter }
 import ./section { Conditions }
@@ -104,19 +103,19 @@ test "the lines pass through each cell's gas and wall" (sample: Sample) {
 }
 
 test "a step of many cells shows its coldest, and is at most two pixels tall" {
-  section = Section(Flue { ..clay_flue, height: each(501, 1000, 1001, 8000) }, winter, 1)
+  section = Section(samples.with_height(clay_flue, each(501, 1000, 1001, 8000)), winter, 1)
   chart = chart_of(section)
   corners = drawn.named(chart.svg, "polyline", "wall").points()
   var bottom = 0
   for step in corners.chunks(2) {
-    top = height_of(step[1].1, section.flue.height)
+    top = height_of(step[1].1, section.flue.height())
     coldest = section.cells[bottom..top].map(cell => cell.wall).min() else panic("an empty step")
     expect is_at(step[0].1, bottom, section) and step[0].1 - step[1].1 < 2.011
     expect step.all(((x, _)) => chart.shows(x, coldest))
     bottom = top
   }
 
-  expect bottom == section.flue.height
+  expect bottom == section.flue.height()
 }
 
 test "the legend gives each line its own color" {
@@ -162,7 +161,7 @@ test "the wall's line has every cell on its own side of the dew point" (
 test "the wall's line reaches a cold millimeter in the middle of a step" {
   lower = [stretch(4003, 150, :steel, 50, :outside), stretch(4004, 150, :steel, 0, :outside)]
   stove_gas = Celsius(each(60, 250, 600))  // So it's among wet cells, alone, or dry.
-  flue = Flue { ..samples.insulated_flue, lower }
+  flue = samples.with_lower(samples.insulated_flue, lower)
   section = Section(flue, Conditions { ..winter, stove_gas }, 1)
   chart = chart_of(section)
   corners = drawn.named(chart.svg, "polyline", "wall").points()
@@ -184,7 +183,7 @@ test "in stretches, the wall's line is below the dew point just where the cells 
   for step in corners.chunks(2) {
     (x, y) = step[1]
     last = section.cells.partition_point(cell => {
-      row_of(cell.span.top, section.flue.height) > y + 0.006
+      row_of(cell.span.top, section.flue.height()) > y + 0.006
     })
 
     run = section.cells[first..=last]

@@ -75,7 +75,7 @@ pub fn rings(passage: Passage, heights: Axis) -> List<Html> {
 // flue's top, under those above it.
 pub fn stripes(section: Section, scale: Scale, heights: Axis) -> List<Html> {
   section.cells.chunks_by(cell => palette.css(scale.shade(cell.wall))).map(run => {
-    span = Span { bottom: run[0].span.bottom, top: section.flue.height }
+    span = Span { bottom: run[0].span.bottom, top: section.flue.height() }
     color = palette.css(scale.shade(run[0].wall))
     bar(bore_left, bore_width, span, heights, color)
   })

@@ -1,6 +1,5 @@
 import ./drawn { Bar, bars, bottom_row, elements, flue_rows, group, is_at, top_row }
 import ./expected
-import ./flue { Flue }
 import ./picture { draw }
 import ./samples { Reaches, Stretched, clay_flue, insulated_flue, winter }
 
@@ -29,9 +28,9 @@ test "each stretch has the layers of a flue that's built like it, between its ow
   svg = draw(section)
   (shown, places) = (layers(svg), bars(svg, "rings"))
   var at = 0, bottom = 0
-  for stretch in section.flue.stretches() {
-    (diameter, liner, insulation) = (stretch.diameter, stretch.liner, stretch.insulation)
-    for layer in layers(draw(Section(Flue { height: 1, diameter, liner, insulation }, winter, 1))) {
+  for stretch in section.flue.stretches {
+    alike = samples.flue_of(1, stretch.diameter, stretch.liner, stretch.insulation)
+    for layer in layers(draw(Section(alike, winter, 1))) {
       expect shown[at] == layer
       expect is_at(places[at].bottom, bottom, section)
         and is_at(places[at].top, stretch.top, section)
@@ -69,7 +68,7 @@ fn expect_shading(svg: Str, section: Section, scale: Scale) {
     }
   }
 
-  expect at == shown.size - 1 and is_at(shown[at].top, section.flue.height, section)
+  expect at == shown.size - 1 and is_at(shown[at].top, section.flue.height(), section)
 }
 
 test "the stripes fill the flue, and each cell has its wall's color" (stretched: Stretched) {
@@ -92,7 +91,7 @@ test "a shared scale shades every flue alike" (stretched: Stretched, reaches: Re
 // Chromium adds a height to a top in 32 bits, and moves each crisp edge to the nearest row of the
 // screen. Two edges that meet in the file can then land on different rows.
 test "at 125%, no row of a 10.1 m flue is left white" {
-  svg = draw(Section(Flue { ..clay_flue, height: 10_100 }, winter, 100))
+  svg = draw(Section(samples.with_height(clay_flue, 10_100), winter, 100))
   painted = elements(group(svg, "cells"), "rect").map(rect => {
     (top, height) = (F32(rect.number("y")), F32(rect.number("height")))
     ((1.25 * top).round(), (1.25 * (top + height)).round())

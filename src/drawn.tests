@@ -118,5 +118,5 @@ pub fn height_of(row: F64, flue_height: Int) -> Int {
 
 // Says that a row of pixels is this far up the flue, to within the picture's rounding.
 pub fn is_at(row: F64, millimeters: Int, section: Section) -> Bool {
-  (row - row_of(millimeters, section.flue.height)).abs() < 0.011
+  (row - row_of(millimeters, section.flue.height())).abs() < 0.011
 }

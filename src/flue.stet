@@ -54,35 +54,25 @@ pub data Stretch {
   air: Air,
 }
 
+// Each --stretch gives one of these, and the top stretch is one more.
 pub const max_lower_stretches = 8
 
-// The other fields describe what's above the `lower` stretches, which stands outside.
-pub data Flue {
-  height: Millimeters,
-  diameter: Diameter,
-  liner: Liner,
-  insulation: Insulation,
-  lower: List<Stretch> = [],
-}
-  where lower.size <= max_lower_stretches,
-    every stretch in lower { stretch.top < height },
-    every i in 1..lower.size { lower[i - 1].top < lower[i].top }
+// The stretches are in order from the stove up, and the top one stands outside.
+pub data Flue { stretches: List<Stretch> }
+  where 1 <= stretches.size <= max_lower_stretches + 1,
+    every i in 1..stretches.size { stretches[i - 1].top < stretches[i].top },
+    stretches[stretches.size - 1].air is :outside
 
-pub fn Flue.top_stretch(self) -> Stretch {
-  Stretch {
-    top: @height,
-    diameter: @diameter,
-    liner: @liner,
-    insulation: @insulation,
-    air: :outside,
-  }
-}
+pub fn Flue.top_stretch(self) -> Stretch { @stretches[@stretches.size - 1] }
 
-// Returns every stretch, from the stove up.
-pub fn Flue.stretches(self) -> List<Stretch> { @lower + [@top_stretch()] }
+pub fn Flue.height(self) -> Millimeters { @top_stretch().top }
+
+// Says that no --stretch was given, so the flue is all alike and all outdoors. Its wall then only
+// gets colder going up, and neither the words nor the picture mention stretches.
+pub fn Flue.has_one_stretch(self) -> Bool { @stretches.size == 1 }
 
 pub fn Flue.has_no_air_below(self, outside: Celsius) -> Bool {
-  @lower.all(stretch => stretch.air.temperature(outside) >= outside)
+  @stretches.all(stretch => stretch.air.temperature(outside) >= outside)
 }
 
 pub data Ring { material: Material, thickness_mm: F64 }

@@ -80,8 +80,9 @@ test "bare steel indoors matches a calculation by hand" {
   expect (cooling.wall_share - 0.2636 / 0.7941).abs() < 1e-3
 }
 
-test "the rest of a flue is one more stretch, which stands outside" {
+test "a flue is as high as its top stretch" {
   pipe = Stretch { top: 1500, diameter: 125, liner: :steel, insulation: 0, air: :indoors(20) }
-  flue = Flue { height: 8000, diameter: 150, liner: :clay, insulation: 25, lower: [pipe] }
-  expect flue.stretches() == [pipe, six_inch(:clay, 25)]
+  flue = Flue { stretches: [pipe, six_inch(:clay, 25)] }
+  expect flue.top_stretch() == six_inch(:clay, 25) and flue.height() == 8000
+  expect not flue.has_one_stretch() and Flue { stretches: [flue.top_stretch()] }.has_one_stretch()
 }

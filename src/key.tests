@@ -12,7 +12,8 @@ test "the key gives its cold end, the dew point and its hot end" {
     (Liner.clay, Celsius(200), "14.3 °C, 43.5 °C, 63.5 °C"),
   )
 
-  svg = picture.draw(Section(Flue { ..clay_flue, liner }, Conditions { ..winter, stove_gas }, 100))
+  flue = samples.flue_of(8000, 150, liner, 0)
+  svg = picture.draw(Section(flue, Conditions { ..winter, stove_gas }, 100))
   expect key_text(svg) == numbers
 }
 

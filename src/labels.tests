@@ -40,7 +40,7 @@ pub fn expect_clear_labels(section: Section, shared_scale: Scale? = none) {
 }
 
 test "a thin band at the top doesn't write over the dew point's label" {
-  flue = Flue { height: 10_765, diameter: 283, liner: :pumice, insulation: 0 }
+  flue = samples.flue_of(10_765, 283, :pumice, 0)
   conditions = Conditions { outside: 20.1, stove_gas: 452, moisture: 9.4, burn_rate: 2 }
   svg = draw(Section(flue, conditions, 100))
   expect svg.contains(">10.6 m to 10.765 m<")
@@ -53,7 +53,8 @@ test "every label is on the page, and clear of the others" (sample: Sample) {
   whole = sample.house().section()
   expect_clear_labels(whole)
   if wet_spans(Section(whole.flue, whole.conditions, 1)).first() is some(wet) {
-    expect_clear_labels(Section(Flue { ..whole.flue, height: wet.bottom + 1 }, whole.conditions, 1))
+    cut_off = samples.with_height(whole.flue, wet.bottom + 1)
+    expect_clear_labels(Section(cut_off, whole.conditions, 1))
   }
 }
 
@@ -63,7 +64,7 @@ test "the labels have room at the ends of every option's range" {
   (outside, stove_gas) = each((coldest, coldest), (coldest, hottest), (hottest, hottest))
   (moisture, burn_rate) = (combustion.Moisture.units(each(10, 999)), BurnRate.units(each(1, most)))
   (diameter, insulation) = each((50, 0), (most, most))
-  flue = Flue { height: each(1, 99_999, 100_000), diameter, liner: :flexible, insulation }
+  flue = samples.flue_of(each(1, 99_999, 100_000), diameter, :flexible, insulation)
   conditions = Conditions { outside, stove_gas, moisture, burn_rate }
   expect_clear_labels(Section(flue, conditions, 1234))
 }

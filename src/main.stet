@@ -6,7 +6,7 @@ import unix { Stderr }
 import ./cells { Millimeters }
 import ./combustion { BurnRate, Moisture }
 import ./curves
-import ./flue { Diameter, Flue, Height, Insulation, Liner }
+import ./flue { Diameter, Flue, Height, Insulation, Liner, Stretch }
 import ./out_option { PictureFile }
 import ./palette { Scale }
 import ./picture
@@ -18,13 +18,14 @@ import ./temperature { Celsius }
 
 // Every answer comes from a section, and none is made of sizes that are likely a slip in units.
 claim before Section.new(flue, conditions, _) {
-  flue.diameter >= 50 and 0 < flue.height <= 100_000 and 1 <= conditions.moisture < 100
+  (every stretch in flue.stretches { stretch.diameter >= 50 })
+    and 0 < flue.height() <= 100_000
+    and 1 <= conditions.moisture < 100
 }
 
 claim before Section.new(flue, conditions, _) {
-  flue.lower.size <= 8 and every i, stretch in flue.lower {
-    stretch.diameter >= 50
-      and (if i == 0 { 0 } else { flue.lower[i - 1].top }) < stretch.top < flue.height
+  flue.stretches.size <= 9 and every i, stretch in flue.stretches {
+    (if i == 0 { 0 } else { flue.stretches[i - 1].top }) < stretch.top <= flue.height()
       and if stretch.air is :indoors(room) { conditions.outside <= room <= 50 }
   }
 }
@@ -94,19 +95,22 @@ Options is cli.Cli {
 fn Options.flue(self) -> Flue {
   // Every option is used as it was given, and only a --stretch can keep them from making a flue.
   claim if succeeds {
-    result.height == @height.units
-      and result.diameter == @diameter
-      and result.liner == @liner
-      and result.insulation == @insulation
-      and result.lower.size == @stretch.size
+    result.height() == @height.units
+      and result.top_stretch().diameter == @diameter
+      and result.top_stretch().liner == @liner
+      and result.top_stretch().insulation == @insulation
+      and result.top_stretch().air is :outside
+      and result.stretches.size == @stretch.size + 1
+      and result.has_one_stretch() == (@stretch.size == 0)
       and result.has_no_air_below(@outside)
   }
 
   claim if @stretch.size == 0 { succeeds }
 
-  height = @height.units
-  lower = stretch_option.read_all(@stretch, height, @outside)
-  Flue { height, diameter: @diameter, liner: @liner, insulation: @insulation, lower }
+  top = @height.units
+  lower = stretch_option.read_all(@stretch, top, @outside)
+  rest = Stretch { top, diameter: @diameter, liner: @liner, insulation: @insulation, air: :outside }
+  Flue { stretches: lower + [rest] }
 }
 
 fn Options.section(self, flue: Flue) -> Section {

@@ -10,6 +10,26 @@ import ./samples { Sample }
 
 pub fn with_tool(scene: fn()) { scenarios.run(main, autostart: false, scene) }
 
+test "the rest of a flue is one more stretch, which stands outside" {
+  options = Options {
+    height: 8,
+    diameter: 150,
+    liner: :clay,
+    insulation: 25,
+    stretch: ["1.5,125,steel,0,20"],
+    outside: 0,
+    gas: 200,
+    moisture: 20,
+    scale: none,
+    out: none,
+  }
+
+  expect options.flue().stretches == [
+    samples.stretch(1500, 125, :steel, 0, :indoors(20)),
+    samples.stretch(8000, 150, :clay, 25, :outside),
+  ]
+}
+
 // What's printed.
 
 test "a wet flue prints its onset and its band" with scenarios {

@@ -41,16 +41,16 @@ pub spec fn are_joined(route: [Passage]) -> Bool {
 // Returns a passage for each stretch, from the stove up.
 pub fn follow(flue: Flue, flow: Flow, stove_gas: Celsius, outside: Celsius) -> List<Passage> {
   require outside <= stove_gas and flue.has_no_air_below(outside)
-  claim is_route(result, flue.height, to_float(stove_gas), to_float(outside))
-  claim result.size == flue.lower.size + 1
-  claim every i, stretch in flue.stretches() {
+  claim is_route(result, flue.height(), to_float(stove_gas), to_float(outside))
+  claim result.size == flue.stretches.size
+  claim every i, stretch in flue.stretches {
     result[i].stretch == stretch and result[i].span.top == stretch.top
   }
 
   claim never panics except [curves.library_is_wrong]
 
   var passages = List<Passage>(), bottom = 0, entering = to_float(stove_gas)
-  stretches = flue.stretches()
+  stretches = flue.stretches
   proof to_float_keeps_order(outside, stove_gas)
   for at, stretch in stretches {
     invariant passages.size == at

@@ -24,7 +24,7 @@ pub fn draw(section: Section, shared_scale: Scale? = none) -> Text {
   claim before band_marks.draw(_, used, _) { identical(used, chosen.scale) }
   claim before key.draw(used) { identical(used, chosen) }
 
-  heights = layout.heights(section.flue.height)
+  heights = layout.heights(section.flue.height())
   shading = shading_for(section, shared_scale)
   margin = surroundings.margin(section)
   (left, width) = (0.0 - margin, page_width + margin)

@@ -42,6 +42,6 @@ test "the paper reaches the bottom of the page, in the margin too" (stretched: S
   section = stretched.each_section()
   svg = draw(section)
   sheets = elements(svg, "rect").filter(rect => rect.has("fill", "#fff"))
-  expect sheets.size == if section.flue.lower.is_empty() { 1 } else { 2 }
+  expect sheets.size == if section.flue.has_one_stretch() { 1 } else { 2 }
   expect sheets.all(sheet => sheet.get("height") == elements(svg, "svg")[0].get("height"))
 }

@@ -14,7 +14,7 @@ pub fn summary(section: Section) -> Text {
   stove_gas = to_float(section.conditions.stove_gas)
   var text = "Flue: {describe(section.flue)}\n"
   text += "Fire: {describe_fire(section.conditions)}\n"
-  if not section.flue.lower.is_empty() {
+  if not section.flue.has_one_stretch() {
     for at, passage in section.passages { text += stretch_line(at + 1, passage) }
   }
 
@@ -34,15 +34,15 @@ fn verdict(section: Section) -> Text {
     if section.is_lowest_wet(i) {
       result
         == "Condensation onset: {meters(cell.span.bottom)} (cell {i + 1} of {section.cells.size})\n"
-          + if section.flue.lower.size == 0 {
-            "Wet band: {meters(cell.span.bottom)} to {meters(section.flue.height)}\n"
+          + if section.flue.has_one_stretch() {
+            "Wet band: {meters(cell.span.bottom)} to {meters(section.flue.height())}\n"
           } else {
             band_lines(section)
           }
     }
   }
 
-  proof if section.flue.lower.size == 0 { is_wet_from_onset_up(section) }
+  proof if section.flue.has_one_stretch() { is_wet_from_onset_up(section) }
   onset = section.onset() else return "Condensation onset: none\n"
   bottom = section.cells[onset].span.bottom
   "Condensation onset: {meters(bottom)} (cell {onset + 1} of {section.cells.size})\n"
@@ -62,13 +62,13 @@ fn band_lines(section: Section) -> Text {
 }
 
 pub fn describe(flue: Flue) -> Text {
-  build = if flue.lower.is_empty() {
+  build = if flue.has_one_stretch() {
     describe_build(flue.top_stretch())
   } else {
-    "in {flue.lower.size + 1} stretches"
+    "in {flue.stretches.size} stretches"
   }
 
-  "{meters(flue.height)} high, {build}"
+  "{meters(flue.height())} high, {build}"
 }
 
 fn stretch_line(number: Int, passage: Passage) -> Text {

@@ -1,7 +1,7 @@
 import ./combustion { Hundredths, Tenths }
 import ./flue { Liner }
 import ./model
-import ./samples { Sample, Stretched }
+import ./samples { Sample, Stretched, with_top }
 
 test "heights are exact to the millimeter" {
   expect [0, 1, 1600, 10_000, 12_345].map(meters) == ["0 m", "0.001 m", "1.6 m", "10 m", "12.345 m"]
@@ -15,13 +15,15 @@ test "temperatures have one decimal, and zero has no sign" {
 test "the words tell apart any two flues or fires, however alike" (sample: Sample) {
   section = sample.house().section()
   (flue, fire) = (section.flue, section.conditions)
+  top = flue.top_stretch()
+  other_liner = Liner.all[(Int(top.liner) + 1) % Liner.all.size]
   (tenth, hundredth) = (Tenths.units(1), Hundredths.units(1))
   other_moisture = if fire.moisture < 50 { fire.moisture + tenth } else { fire.moisture - tenth }
   (other_flue, other_fire) = each(
-    (Flue { ..flue, height: flue.height + 1 }, fire),
-    (Flue { ..flue, diameter: flue.diameter + 1 }, fire),
-    (Flue { ..flue, liner: Liner.all[(Int(flue.liner) + 1) % Liner.all.size] }, fire),
-    (Flue { ..flue, insulation: flue.insulation + 1 }, fire),
+    (samples.with_height(flue, flue.height() + 1), fire),
+    (with_top(flue, Stretch { ..top, diameter: top.diameter + 1 }), fire),
+    (with_top(flue, Stretch { ..top, liner: other_liner }), fire),
+    (with_top(flue, Stretch { ..top, insulation: top.insulation + 1 }), fire),
     (flue, Conditions { ..fire, outside: fire.outside - tenth }),
     (flue, Conditions { ..fire, stove_gas: fire.stove_gas + tenth }),
     (flue, Conditions { ..fire, moisture: other_moisture }),

@@ -5,23 +5,49 @@ import ./flue { Air, Flue, Liner, Stretch }
 import ./palette { Scale }
 import ./section { Conditions }
 
-pub const clay_flue = Flue { height: 8000, diameter: 150, liner: :clay, insulation: 0 }
-pub const insulated_flue = Flue { ..clay_flue, liner: :pumice, insulation: 50 }
-pub const winter = Conditions { outside: 0, stove_gas: 200, moisture: 20, burn_rate: 2 }
-
 pub fn stretch(top: Int, diameter: Int, liner: Liner, insulation: Int, air: Air) -> Stretch {
   Stretch { top, diameter, liner, insulation, air }
 }
 
+// Takes what --height, --diameter, --liner, --insulation and each --stretch would give.
+pub fn flue_of(
+  height: Int,
+  diameter: Int,
+  liner: Liner,
+  insulation: Int,
+  lower: [Stretch] = [],
+) -> Flue {
+  Flue { stretches: lower + [stretch(height, diameter, liner, insulation, :outside)] }
+}
+
+// Returns a flue that has the same top stretch, above these.
+pub fn with_lower(flue: Flue, lower: [Stretch]) -> Flue {
+  Flue { stretches: lower + [flue.top_stretch()] }
+}
+
+// Returns a flue that has the same lower stretches, but for any that would reach this top one's
+// top.
+pub fn with_top(flue: Flue, top: Stretch) -> Flue {
+  lower = flue.stretches[..flue.stretches.size - 1].filter(part => part.top < top.top)
+  Flue { stretches: lower + [top] }
+}
+
+pub fn with_height(flue: Flue, height: Int) -> Flue {
+  with_top(flue, Stretch { ..flue.top_stretch(), top: height })
+}
+
+pub const clay_flue = flue_of(8000, 150, :clay, 0)
+pub const insulated_flue = flue_of(8000, 150, :pumice, 50)
+pub const winter = Conditions { outside: 0, stove_gas: 200, moisture: 20, burn_rate: 2 }
+
 // With gas at 250 °C, it's wet where its bare pipe goes outside, and again above the roof.
 pub const twice_wet_flue = Flue {
-  ..clay_flue,
-  diameter: 225,
-  lower: [
+  stretches: [
     stretch(1000, 125, :steel, 0, :indoors(20)),
     stretch(1500, 125, :steel, 0, :outside),
     stretch(4000, 150, :flexible, 25, :outside),
     stretch(6550, 200, :clay, 0, :indoors(10.5)),
+    stretch(8000, 225, :clay, 0, :outside),
   ],
 }
 
@@ -30,7 +56,7 @@ pub const hot_fire = Conditions { ..winter, stove_gas: 250 }
 // Takes any flue and fire, and keeps the count of cells small. The command refuses a room that's
 // colder than the outside, so such a stretch is moved outside.
 pub fn any_section(flue: Flue, conditions: Conditions) -> section.Section {
-  lower = flue.lower.map(part => {
+  stretches = flue.stretches.map(part => {
     if part.air is :indoors(room) and room < conditions.outside {
       Stretch { ..part, air: :outside }
     } else {
@@ -38,12 +64,7 @@ pub fn any_section(flue: Flue, conditions: Conditions) -> section.Section {
     }
   })
 
-  section.Section(Flue { ..flue, lower }, conditions, flue.height.ceil_div(7))
-}
-
-// Returns a flue that ends at `height`, without the lower stretches that would reach it.
-pub fn with_height(flue: Flue, height: Int) -> Flue {
-  Flue { ..flue, height, lower: flue.lower.filter(stretch => stretch.top < height) }
+  section.Section(Flue { stretches }, conditions, flue.height().ceil_div(7))
 }
 
 type Height = Int where 1 <= it <= 30_000
@@ -69,7 +90,7 @@ pub data House {
 
 pub fn House.section(self, lower: [Stretch] = []) -> section.Section {
   section.Section(
-    Flue { height: @height, diameter: @diameter, liner: @liner, insulation: @insulation, lower },
+    flue_of(@height, @diameter, @liner, @insulation, lower),
     Conditions {
       outside: @outside,
       stove_gas: @outside + @rise,

@@ -29,13 +29,13 @@ pub type Section {
   pub readonly bands: List<Band>,
 }
   claim @cells.size >= 1
-  claim cells.covers(@cells.map(cell => cell.span), @flue.height, @cell_height)
+  claim cells.covers(@cells.map(cell => cell.span), @flue.height(), @cell_height)
   claim cells.are_stacked(@cells.map(cell => cell.span))
   claim only_cools(@cells, to_float(@conditions.stove_gas), to_float(@conditions.outside))
-  claim @passages.size == @flue.lower.size + 1
+  claim @passages.size == @flue.stretches.size
   claim every passage in @passages { shows_coldest_wall(@cells, passage) }
   claim every cell in @cells { is_no_colder_than_its_stretches(cell, @passages) }
-  claim if @flue.lower.size == 0 { walls_only_cool(@cells) }
+  claim if @flue.has_one_stretch() { walls_only_cool(@cells) }
   claim every band in @bands { bands.is_maximal_run(band, wet_flags(@cells, @dew_point)) }
   claim bands.are_sorted_and_disjoint(@bands)
   claim every i, cell in @cells { (cell.wall < @dew_point) == bands.is_marked(@bands, i) }
@@ -90,7 +90,7 @@ pub fn Section.new(flue: Flue, conditions: Conditions, cell_height: Millimeters)
 
   gas = combustion.burn(conditions.moisture, conditions.burn_rate)
   route = route_for(flue, conditions)
-  cooled = cool(cells.split(flue.height, cell_height), route, conditions)
+  cooled = cool(cells.split(flue.height(), cell_height), route, conditions)
   wet = cooled.map(cell => cell.wall < gas.dew_point)
   Section {
     flue,
@@ -155,7 +155,7 @@ pub fn Section.span_of(self, band: Band) -> Span {
   require band.first <= band.last < @cells.size
 
   // The span holds the whole of each of the band's cells, and no part of any other.
-  claim 0 <= result.bottom < result.top <= @flue.height
+  claim 0 <= result.bottom < result.top <= @flue.height()
   claim every i, cell in @cells {
     if band.first <= i <= band.last {
       result.bottom <= cell.span.bottom and cell.span.top <= result.top
@@ -170,7 +170,7 @@ pub fn Section.span_of(self, band: Band) -> Span {
 // In one stretch the wall only gets colder going up, so there's one band, from the onset to the
 // top.
 pub proof fn is_wet_from_onset_up(section: Section) {
-  require section.flue.lower.size == 0
+  require section.flue.has_one_stretch()
   claim match section.onset() {
     none => section.bands.size == 0
     some(onset) => section.bands.size == 1

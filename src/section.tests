@@ -63,7 +63,8 @@ test "a flue can dry out above a wet stretch, and be coldest or hottest anywhere
   expect section.bands == [Band { first: 10, last: 14 }, Band { first: 65, last: 79 }]
   expect section.hottest_wall() == section.cells[15].wall
 
-  lined = Section(Flue { ..section.flue, insulation: 100 }, samples.hot_fire, 100)
+  lined_flue = samples.with_top(section.flue, stretch(8000, 225, :clay, 100, :outside))
+  lined = Section(lined_flue, samples.hot_fire, 100)
   expect lined.coldest_wall() == lined.cells[14].wall
 }
 
@@ -72,14 +73,14 @@ test "a stretch wets each cell that holds a millimeter of it, and none that it o
     each((2000, 3000, 2, 2), (1999, 3000, 1, 2), (2000, 3001, 2, 3), (2500, 2501, 2, 2))
 
   lower = [stretch(bottom, 150, :steel, 50, :indoors(20)), stretch(top, 150, :steel, 0, :outside)]
-  section = Section(Flue { ..insulated_flue, lower }, samples.hot_fire, 1000)
+  section = Section(samples.with_lower(insulated_flue, lower), samples.hot_fire, 1000)
   expect section.bands == [Band { first, last }]
 }
 
 test "in air that's at least as warm, the gas keeps its temperature and the wall matches it" {
   room = stretch(4000, 150, :steel, 0, :indoors(each(45, 50)))
   section =
-    Section(Flue { ..clay_flue, lower: [room] }, Conditions { ..winter, stove_gas: 45 }, 100)
+    Section(samples.with_lower(clay_flue, [room]), Conditions { ..winter, stove_gas: 45 }, 100)
   expect section.cells[..40].all(cell => cell.gas == 45.0 and cell.wall == 45.0)
   expect section.onset() == 40
 }

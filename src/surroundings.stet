@@ -21,7 +21,7 @@ const pixels_per_letter = 7.5
 
 // Returns how much wider the page has to be.
 pub fn margin(section: Section) -> F64 {
-  if section.flue.lower.is_empty() { return 0.0 }
+  if section.flue.has_one_stretch() { return 0.0 }
 
   var longest = 0
   for passage in section.passages {
@@ -40,7 +40,7 @@ pub fn paper(width: F64, height: F64) -> Html {
 }
 
 pub fn draw(section: Section, heights: Axis) -> Html {
-  if section.flue.lower.is_empty() { return "" }
+  if section.flue.has_one_stretch() { return "" }
 
   left = page_padding - margin(section)
   rows = heights.label_rows(section.passages.map(passage => passage.span), label_height)

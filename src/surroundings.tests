@@ -26,13 +26,13 @@ test "each stretch's air is colored between its heights, and leads to its label"
   stretched: Stretched,
 ) {
   section = stretched.section()
-  if section.flue.lower.is_empty() { return }
+  if section.flue.has_one_stretch() { return }
   svg = picture.draw(section)
   panels = elements(group(svg, "stretches"), "polygon")
   lines = elements(group(svg, "stretches"), "text").map(text => drawn.label(text, text.number("y")))
-  expect panels.size == section.flue.lower.size + 1 and lines.size == 3 * panels.size
+  expect panels.size == section.flue.stretches.size and lines.size == 3 * panels.size
   var bottom = 0
-  for at, stretch in section.flue.stretches() {
+  for at, stretch in section.flue.stretches {
     corners = panels[at].points()
     air = bars(svg, "stretches")[at]
     expect air.fill == if stretch.air is :outside { "#f0f6fb" } else { "#fbe6c2" }
