@@ -2,10 +2,7 @@
 
 pub type Millimeters = Int where it >= 1, "has to be at least 1 mm"
 
-// A length in meters, whose units are millimeters.
-pub type Meters = Decimal(3)
-
-// A stretch of the flue, in millimeters above the stove.
+// Two heights, in millimeters above the stove, such as the ends of a cell, a band or a stretch.
 pub data Span { bottom: Int, top: Int }
 
 // Says that the spans run from 0 to `height` with no gap or overlap, and that each is `cell_height`

@@ -1,14 +1,12 @@
 // Works out the gas that a wood fire makes: how much there is, and when its water condenses.
 import ./curves
-
-pub type Tenths = Decimal(1)
-pub type Hundredths = Decimal(2)
+import ./decimals
 
 // The water's share of the wet wood's weight, in percent. A number under 1 is likely a fraction.
-pub type Moisture = Tenths where 1 <= it < 100, "has to be at least 1% and below 100%"
+pub type Moisture = decimals.Tenths where 1 <= it < 100, "has to be at least 1% and below 100%"
 
 // Kilograms of wood an hour, weighed wet.
-pub type BurnRate = Hundredths where it > 0, "has to be above 0 kg/h"
+pub type BurnRate = decimals.Hundredths where it > 0, "has to be above 0 kg/h"
 
 // In °C. A range keeps out NaN, which no wall is below, so that every flue would look dry.
 pub type DewPoint = F64 where -20.0 <= it <= 110.0

@@ -2,7 +2,7 @@
 // each option's module.
 import crc
 import server/scenarios { CommandResult, read_file, run_command, write_file }
-import ./cells { Meters }
+import ./decimals { Meters }
 import ./samples { House }
 
 // An option that's repeated takes its last value, so a test can add to these to change one.

@@ -3,9 +3,10 @@
 // The wall is a set of rings: the liner, the insulation around it, and then any brick. Heat passes
 // through them in a steady state, with surface coefficients in the manner of EN 13384-1.
 import math { pi }
-import ./cells { Meters, Millimeters }
+import ./cells { Millimeters }
 import ./combustion { Flow }
 import ./curves { Share }
+import ./decimals { Meters }
 import ./temperature { Celsius }
 
 // Conductivities are in W/(m K).

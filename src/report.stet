@@ -1,5 +1,6 @@
 // Puts a section into words.
-import ./cells { Meters, Span }
+import ./cells { Span }
+import ./decimals { Meters }
 import ./flue { Air, Flue, Stretch }
 import ./passages { Passage }
 import ./section { Conditions, Section, is_wet_from_onset_up }

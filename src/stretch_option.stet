@@ -1,11 +1,11 @@
 // Reads the values of --stretch.
 import cli
-import ./combustion { Tenths }
 import ./flue {
   Air, Diameter, Height, Insulation, Liner, RoomTemperature, Stretch, max_lower_stretches,
 }
 import ./refusal { Refusal }
 import ./temperature { Celsius }
+import ./decimals
 
 // These are read by cli too, so that each is written and limited just like its own option.
 data Values { top: Height, bore: Diameter, liner: Liner, insulation: Insulation, air: Text }
@@ -67,7 +67,7 @@ fn read_one(text: Str, bottom: Int, height: Int, outside: Celsius) -> Stretch {
 
 fn read_air(word: Str, outside: Celsius) -> Air {
   if word == "outside" { return :outside }
-  degrees = Tenths.read(word)
+  degrees = decimals.Tenths.read(word)
     else fail Refusal { reason: "AIR has to be outside, or a number with at most 1 decimal place" }
 
   if degrees < outside {

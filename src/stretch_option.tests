@@ -1,10 +1,10 @@
 // These tests run the whole command with --stretch.
 import server/scenarios { CommandResult, read_file, run_command }
-import ./cells { Meters }
 import ./command {
   clay, clay_in_house, clay_in_house_answer, coldest, expect_refused, hottest, most, options_for,
   saved_picture, stretches,
 }
+import ./decimals { Meters }
 import ./main { with_tool }
 import ./model
 import ./picture
