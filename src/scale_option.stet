@@ -1,12 +1,13 @@
 // Reads the value of --scale.
 import cli
 import ./combustion { DewPoint }
+import ./comma_values
 import ./palette { Scale }
 import ./refusal { Refusal }
 import ./report { celsius }
 import ./temperature { Celsius, to_float }
 
-// These are read by cli too, so that each is written and limited just like --outside.
+// Each is written and limited just like --outside.
 data Ends { cold: Celsius, hot: Celsius }
 
 Ends is cli.Cli { cold as "COLD", hot as "HOT" }
@@ -14,12 +15,9 @@ Ends is cli.Cli { cold as "COLD", hot as "HOT" }
 pub fn read(text: Str, dew_point: DewPoint) -> Scale {
   claim if succeeds { result.dew_point == dew_point }
 
-  words = text.split(',').list()
-  if words.size != 2 {
-    fail Refusal { reason: "--scale: needs two values, COLD,HOT" }
+  ends = comma_values.read<Ends>(text, 2, "two values, COLD,HOT") catch e {
+    fail Refusal { reason: "--scale: {e.reason}" }
   }
-
-  ends = cli.parse<Ends>("flue", ["--"] + words) catch e { fail Refusal { reason: "--scale: {e}" } }
 
   ends.around(dew_point)
 }

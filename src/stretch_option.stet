@@ -1,5 +1,6 @@
 // Reads the values of --stretch.
 import cli
+import ./comma_values
 import ./flue {
   Air, Diameter, Height, Insulation, Liner, RoomTemperature, Stretch, max_lower_stretches,
 }
@@ -7,7 +8,7 @@ import ./refusal { Refusal }
 import ./temperature { Celsius }
 import ./decimals
 
-// These are read by cli too, so that each is written and limited just like its own option.
+// Each is written and limited just like its own option.
 data Values { top: Height, bore: Diameter, liner: Liner, insulation: Insulation, air: Text }
 
 Values is cli.Cli {
@@ -48,12 +49,7 @@ fn read_one(text: Str, bottom: Int, height: Int, outside: Celsius) -> Stretch {
     bottom < result.top < height and result.air.temperature(outside) >= outside
   }
 
-  words = text.split(',').list()
-  if words.size != 5 {
-    fail Refusal { reason: "needs five values, TOP,BORE,LINER,INSULATION,AIR" }
-  }
-
-  values = cli.parse<Values>("flue", ["--"] + words) catch e { fail Refusal { reason: "{e}" } }
+  values = comma_values.read<Values>(text, 5, "five values, TOP,BORE,LINER,INSULATION,AIR")
   top = values.top.units
   if top <= bottom {
     fail Refusal { reason: "TOP has to be above the one before" }
