@@ -1,12 +1,12 @@
 // Works out the gas that a wood fire makes: how much there is, and when its water condenses.
 import ./curves
-import ./decimals
+import ./decimals { Hundredths, Tenths }
 
 // The water's share of the wet wood's weight, in percent. A number under 1 is likely a fraction.
-pub type Moisture = decimals.Tenths where 1 <= it < 100, "has to be at least 1% and below 100%"
+pub type Moisture = Tenths where 1 <= it < 100, "has to be at least 1% and below 100%"
 
 // Kilograms of wood an hour, weighed wet.
-pub type BurnRate = decimals.Hundredths where it > 0, "has to be above 0 kg/h"
+pub type BurnRate = Hundredths where it > 0, "has to be above 0 kg/h"
 
 // In °C. A range keeps out NaN, which no wall is below, so that every flue would look dry.
 pub type DewPoint = F64 where -20.0 <= it <= 110.0

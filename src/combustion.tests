@@ -1,5 +1,3 @@
-import ./decimals
-
 test "dew points match the steam tables" {
   (celsius, mmhg) = each((30.0, 31.85), (40.0, 55.39), (60.0, 149.6), (100.0, 760.0))
   expect (dew_point(mmhg) - celsius).abs() < 0.1
@@ -15,8 +13,8 @@ test "seasoned wood matches a calculation by hand" {
 
 test "wetter wood always has a higher dew point, up to that of steam" {
   for tenths in 10..999 {
-    drier = burn(decimals.Tenths.units(tenths), 2).dew_point
-    wetter = burn(decimals.Tenths.units(tenths + 1), 2).dew_point
+    drier = burn(Tenths.units(tenths), 2).dew_point
+    wetter = burn(Tenths.units(tenths + 1), 2).dew_point
     expect 35.0 < drier < wetter < 100.0
   }
 }

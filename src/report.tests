@@ -1,7 +1,7 @@
 import ./flue { Liner }
 import ./model
 import ./samples { Sample, Stretched, with_top }
-import ./decimals
+import ./decimals { Hundredths, Tenths }
 
 test "heights are exact to the millimeter" {
   expect [0, 1, 1600, 10_000, 12_345].map(meters) == ["0 m", "0.001 m", "1.6 m", "10 m", "12.345 m"]
@@ -17,7 +17,7 @@ test "the words tell apart any two flues or fires, however alike" (sample: Sampl
   (flue, fire) = (section.flue, section.conditions)
   top = flue.top_stretch()
   other_liner = Liner.all[(Int(top.liner) + 1) % Liner.all.size]
-  (tenth, hundredth) = (decimals.Tenths.units(1), decimals.Hundredths.units(1))
+  (tenth, hundredth) = (Tenths.units(1), Hundredths.units(1))
   other_moisture = if fire.moisture < 50 { fire.moisture + tenth } else { fire.moisture - tenth }
   (other_flue, other_fire) = each(
     (samples.with_height(flue, flue.height() + 1), fire),

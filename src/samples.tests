@@ -4,7 +4,7 @@ import ./combustion
 import ./flue { Air, Flue, Liner, Stretch }
 import ./palette { Scale }
 import ./section { Conditions }
-import ./decimals
+import ./decimals { Hundredths, Tenths }
 
 pub fn stretch(top: Int, diameter: Int, liner: Liner, insulation: Int, air: Air) -> Stretch {
   Stretch { top, diameter, liner, insulation, air }
@@ -72,9 +72,9 @@ type Height = Int where 1 <= it <= 30_000
 type CellHeight = Int where 20 <= it <= 3000
 type Diameter = Int where 80 <= it <= 400
 type Thickness = Int where 0 <= it <= 100
-type Outside = decimals.Tenths where -40 <= it <= 40
-type Rise = decimals.Tenths where 0 <= it <= 500
-type BurnRate = decimals.Hundredths where 0.1 <= it <= 20
+type Outside = Tenths where -40 <= it <= 40
+type Rise = Tenths where 0 <= it <= 500
+type BurnRate = Hundredths where 0.1 <= it <= 20
 
 // A generated flue of a size that houses have.
 pub data House {
@@ -121,10 +121,10 @@ fn typical_house(seed: u64) -> House {
     diameter: rng.between(100, 250),
     liner: Liner.all[rng.below(Liner.all.size)],
     insulation: if rng.chance(0.5) { 0 } else { rng.between(1, 50) },
-    outside: decimals.Tenths.units(rng.between(-200, 150)),
-    rise: decimals.Tenths.units(rng.between(1200, 3500)),
-    moisture: decimals.Tenths.units(rng.between(100, 400)),
-    burn_rate: decimals.Hundredths.units(rng.between(80, 600)),
+    outside: Tenths.units(rng.between(-200, 150)),
+    rise: Tenths.units(rng.between(1200, 3500)),
+    moisture: Tenths.units(rng.between(100, 400)),
+    burn_rate: Hundredths.units(rng.between(80, 600)),
   }
 }
 
@@ -147,7 +147,7 @@ pub fn Stretched.lower(self) -> List<Stretch> {
   }
 
   tops.sorted().map(height => {
-    room = decimals.Tenths.units(rng.between(house.outside.units, 500))
+    room = Tenths.units(rng.between(house.outside.units, 500))
     stretch(
       height,
       rng.between(100, 250),

@@ -6,7 +6,7 @@ import ./flue {
 }
 import ./refusal { Refusal }
 import ./temperature { Celsius }
-import ./decimals
+import ./decimals { Tenths }
 
 // Each is written and limited just like its own option.
 data Values { top: Height, bore: Diameter, liner: Liner, insulation: Insulation, air: Text }
@@ -63,7 +63,7 @@ fn read_one(text: Str, bottom: Int, height: Int, outside: Celsius) -> Stretch {
 
 fn read_air(word: Str, outside: Celsius) -> Air {
   if word == "outside" { return :outside }
-  degrees = decimals.Tenths.read(word)
+  degrees = Tenths.read(word)
     else fail Refusal { reason: "AIR has to be outside, or a number with at most 1 decimal place" }
 
   if degrees < outside {

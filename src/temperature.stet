@@ -1,8 +1,8 @@
 // The temperatures that are given, and those that are worked out from them.
-import ./decimals
+import ./decimals { Tenths }
 
 // A temperature that's given, which is exact to a tenth of a degree.
-pub type Celsius = decimals.Tenths where it >= -273.1, "can't be below absolute zero"
+pub type Celsius = Tenths where it >= -273.1, "can't be below absolute zero"
 
 // A temperature that's worked out, in °C. The range holds every Celsius, from absolute zero to
 // about 9.2e17, with both ends rounded outward. It keeps out NaN and infinity, and lets the chart
