@@ -5,7 +5,7 @@ import ./layout { chart_left, chart_right }
 import ./palette { Scale }
 import ./report { celsius }
 import ./section { Cell, Section }
-import ./temperature { to_float }
+import ./temperature { Degrees, to_float }
 
 // This is in pixels.
 const dew_label_width = 124.0
@@ -45,9 +45,19 @@ fn temperature_axis(section: Section) -> Axis {
 
   stove_gas = to_float(section.conditions.stove_gas)
   range = Scale.spanning(section.coldest_wall(), section.dew_point, stove_gas)
-  prove -274.0 <= range.cold < range.hot <= 1e18
-  low = Int(range.cold.floor())
-  high = Int(range.hot.ceil())
+  whole_degree_axis(range.cold, range.hot)
+}
+
+fn whole_degree_axis(cold: Degrees, hot: Degrees) -> Axis {
+  require cold < hot
+  claim never panics
+
+  low = Int(cold.floor())
+  high = Int(hot.ceil())
+
+  // An Axis needs `high - low` to be positive and to fit in an Int. The prover is slow at floats
+  // and Ints together, so these steps carry the range of Degrees over to the Ints, with room to
+  // spare.
   prove low >= -1000
   prove high <= 2_000_000_000_000_000_000
   prove low < high

@@ -1,6 +1,7 @@
 // Chooses a wall's color from its temperature.
 import colors { Color }
 import shading { Rgb, srgb }
+import ./combustion { DewPoint }
 import ./temperature { Degrees }
 
 // The temperatures that the colors span, in °C. The dew point is always the pale color in the
@@ -21,12 +22,9 @@ const warm = srgb(0xf5a340)
 const hottest = srgb(0xb3261e)
 const tar = srgb(0x3a1c06)
 
-pub fn Scale.spanning(coldest_wall: F64, dew_point: F64, hottest_wall: F64) -> Scale {
-  Scale {
-    cold: min(coldest_wall, dew_point - min_reach),
-    dew_point,
-    hot: max(hottest_wall, dew_point + min_reach),
-  }
+// Returns the narrowest scale that takes in `low` and `high`.
+pub fn Scale.spanning(low: Degrees, dew_point: DewPoint, high: Degrees) -> Scale {
+  Scale { cold: min(low, dew_point - min_reach), dew_point, hot: max(high, dew_point + min_reach) }
 }
 
 // A wall beyond either end takes that end's color.

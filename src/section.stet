@@ -5,7 +5,7 @@ import ./combustion { BurnRate, DewPoint, Moisture }
 import ./curves
 import ./flue { Flue }
 import ./passages { Passage, is_route, wall_follows_gas }
-import ./temperature { Celsius, to_float }
+import ./temperature { Celsius, Degrees, to_float }
 
 // Gas that began colder than the outside air would have to warm up as it rose.
 pub data Conditions {
@@ -181,7 +181,7 @@ pub proof fn is_wet_from_onset_up(section: Section) {
 
 pub fn Section.top_cell(self) -> Cell { @cells[@cells.size - 1] }
 
-pub fn Section.coldest_wall(self) -> F64 {
+pub fn Section.coldest_wall(self) -> Degrees {
   claim any cell in @cells { cell.wall == result }
   claim every cell in @cells { result <= cell.wall }
   claim any passage in @passages { passage.coldest_wall() == result }
@@ -197,7 +197,7 @@ pub fn Section.coldest_wall(self) -> F64 {
   coldest
 }
 
-pub fn Section.hottest_wall(self) -> F64 {
+pub fn Section.hottest_wall(self) -> Degrees {
   claim any cell in @cells { cell.wall == result }
   claim every cell in @cells { cell.wall <= result }
 
