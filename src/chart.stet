@@ -48,20 +48,12 @@ fn temperature_axis(section: Section) -> Axis {
   whole_degree_axis(range.cold, range.hot)
 }
 
+// This takes just two numbers, so that the prover can see that any Degrees fit in an Axis.
 fn whole_degree_axis(cold: Degrees, hot: Degrees) -> Axis {
   require cold < hot
   claim never panics
 
-  low = Int(cold.floor())
-  high = Int(hot.ceil())
-
-  // An Axis needs `high - low` to be positive and to fit in an Int. The prover is slow at floats
-  // and Ints together, so these steps carry the range of Degrees over to the Ints, with room to
-  // spare.
-  prove low >= -1000
-  prove high <= 2_000_000_000_000_000_000
-  prove low < high
-  Axis { low, high, start: chart_left, end: chart_right }
+  Axis { low: Int(cold.floor()), high: Int(hot.ceil()), start: chart_left, end: chart_right }
 }
 
 fn temperature_labels(degrees: Axis, heights: Axis) -> List<Html> {

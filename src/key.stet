@@ -64,9 +64,8 @@ fn key_wall(scale: Scale, swatch: Swatch) -> F64 {
   end = if swatch < 0 { scale.cold } else { scale.hot }
   share = F64(swatch.abs()) / F64(swatches_per_side)
 
-  // The claims need an end's temperature exactly. These steps show the prover that nothing is
+  // The claims need an end's temperature exactly. This step shows the prover that nothing is
   // rounded there, since the share is exactly 1.
-  prove if swatch.abs() == swatches_per_side { share == 1.0 }
   prove if share == 1.0 {
     share * end == end and (1.0 - share) * scale.dew_point == 0.0
   }
