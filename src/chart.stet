@@ -53,6 +53,9 @@ fn whole_degree_axis(cold: Degrees, hot: Degrees) -> Axis {
   require cold < hot
   claim never panics
 
+  // Floats and Ints together are slow to prove. This step spares the prover a long search for why
+  // both ends fit in an Int.
+  prove -274.0 <= cold.floor() and hot.ceil() <= 1e18
   Axis { low: Int(cold.floor()), high: Int(hot.ceil()), start: chart_left, end: chart_right }
 }
 
