@@ -23,8 +23,8 @@ claim before Section.new(flue, conditions, _) {
     and 1 <= conditions.moisture < 100
 }
 
-// Nor is one made of more than eight --stretches and the rest of the flue, of tops that don't rise,
-// or with a room that's colder than the outside or above 50 °C.
+// A section's stretches keep their limits too. There are at most eight below the top one, their
+// tops rise, and no room is colder than the outside or above 50 °C.
 claim before Section.new(flue, conditions, _) {
   flue.stretches.size <= 9 and every i, stretch in flue.stretches {
     (if i == 0 { 0 } else { flue.stretches[i - 1].top }) < stretch.top <= flue.height()

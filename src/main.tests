@@ -10,6 +10,8 @@ import ./samples { Sample }
 
 pub fn with_tool(scene: fn()) { scenarios.run(main, autostart: false, scene) }
 
+// How the options make a flue.
+
 test "the rest of a flue is one more stretch, which stands outside" {
   options = Options {
     height: 8,
